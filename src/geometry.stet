@@ -1,0 +1,117 @@
+// Exact points and lines in the plane. Numbers have no limit on their size, and nothing is rounded.
+//
+// Points and lines are each three whole numbers in lowest terms, so that every one has a single
+// form, and `==` and Sets can tell them apart.
+import big { Integer }
+
+// The point (x/w, y/w).
+pub type Point { pub readonly x: Integer, pub readonly y: Integer, pub readonly w: Integer }
+  claim @w.value() > 0
+
+// The points (x, y) for which ax + by + c = 0.
+pub type Line { pub readonly a: Integer, pub readonly b: Integer, pub readonly c: Integer }
+  claim @a.value() != 0 or @b.value() != 0
+
+pub spec fn lies_on(point: Point, line: Line) -> Bool {
+  line.a.value() * point.x.value()
+      + line.b.value() * point.y.value()
+      + line.c.value() * point.w.value()
+    == 0
+}
+
+pub spec fn same_place(p: Point, q: Point) -> Bool {
+  p.x.value() * q.w.value() == q.x.value() * p.w.value()
+    and p.y.value() * q.w.value() == q.y.value() * p.w.value()
+}
+
+// A line counts as parallel to itself.
+pub spec fn are_parallel(l: Line, m: Line) -> Bool {
+  l.a.value() * m.b.value() == m.a.value() * l.b.value()
+}
+
+// Returns ad - bc.
+fn determinant(a: Integer, b: Integer, c: Integer, d: Integer) -> Integer {
+  claim result.value() == a.value() * d.value() - b.value() * c.value()
+
+  a.mul(d).sub(b.mul(c))
+}
+
+fn divide_exactly(number: Integer, divisor: Integer) -> Integer {
+  claim result.value() * divisor.value() == number.value() and divisor.value() != 0
+
+  division = number.div_rem_truncated(divisor) else panic("a common factor isn't 0")
+  if not division.remainder.is_zero() { panic("a common factor leaves no remainder") }
+  division.quotient
+}
+
+// Returns the greatest common factor, with the sign of the first number that isn't 0.
+fn common_factor(first: Integer, second: Integer, third: Integer) -> Integer {
+  claim result.value() * first.value() >= 0
+
+  is_negative = if first.is_zero() { second.negative } else { first.negative }
+  size = first.magnitude.gcd(second.magnitude).gcd(third.magnitude)
+  Integer.from_sign_and_magnitude(is_negative, size)
+}
+
+fn reduced_point(x: Integer, y: Integer, w: Integer) -> Point {
+  proved require w.value() != 0
+  claim result.x.value() * w.value() == x.value() * result.w.value()
+  claim result.y.value() * w.value() == y.value() * result.w.value()
+
+  factor = common_factor(w, x, y)
+  Point { x: divide_exactly(x, factor), y: divide_exactly(y, factor), w: divide_exactly(w, factor) }
+}
+
+fn reduced_line(a: Integer, b: Integer, c: Integer) -> Line {
+  proved require a.value() != 0 or b.value() != 0
+  claim every point: Point {
+    if a.value() * point.x.value() + b.value() * point.y.value() + c.value() * point.w.value()
+        == 0 {
+      lies_on(point, result)
+    }
+  }
+
+  factor = common_factor(a, b, c)
+  Line { a: divide_exactly(a, factor), b: divide_exactly(b, factor), c: divide_exactly(c, factor) }
+}
+
+// Returns the point (x/w, y/w), or none if w is 0.
+pub fn Point.of(x: Integer, y: Integer, w: Integer) -> Point? {
+  if w.is_zero() { none } else { reduced_point(x, y, w) }
+}
+
+// Returns none if the two points are the same.
+pub fn line_through(p: Point, q: Point) -> Line? {
+  claim (result is none) == same_place(p, q)
+  claim if result is some(line) { lies_on(p, line) and lies_on(q, line) }
+
+  a = determinant(p.y, p.w, q.y, q.w)
+  b = determinant(p.w, p.x, q.w, q.x)
+  if a.is_zero() and b.is_zero() { return none }
+  reduced_line(a, b, determinant(p.x, p.y, q.x, q.y))
+}
+
+// Returns none if the two lines are parallel or the same.
+pub fn crossing(l: Line, m: Line) -> Point? {
+  claim (result is none) == are_parallel(l, m)
+  claim if result is some(point) { lies_on(point, l) and lies_on(point, m) }
+
+  w = determinant(l.a, l.b, m.a, m.b)
+  if w.is_zero() { return none }
+  reduced_point(determinant(l.b, l.c, m.b, m.c), determinant(l.c, l.a, m.c, m.a), w)
+}
+
+pub fn Line.contains(self, point: Point) -> Bool {
+  claim result == lies_on(point, self)
+
+  @a.mul(point.x).add(@b.mul(point.y)).add(@c.mul(point.w)).is_zero()
+}
+
+fn fraction_text(top: Integer, bottom: Integer) -> Text {
+  factor = top.magnitude.gcd(bottom.magnitude).to_integer()
+  (above, below) = (divide_exactly(top, factor), divide_exactly(bottom, factor))
+  if below.to_int() == 1 { "{above}" } else { "{above}/{below}" }
+}
+
+// Writes a point as "(4/3, 2)".
+pub fn Point.coordinates(self) -> Text { "({fraction_text(@x, @w)}, {fraction_text(@y, @w)})" }
