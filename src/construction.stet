@@ -1,0 +1,110 @@
+// The rules of the game. Only this module can add a step to a Construction, so a student's
+// attempt, a trimmed one and one that the search found all obey them.
+import ./geometry { Line, Point, are_parallel, lies_on, same_place }
+import ./paper { Item, Paper }
+
+pub type Step =
+  | draw(Line, Point, Point)  // a line, and the points that it's drawn through
+  | mark(Point, Line, Line)   // a point, and the lines that cross there
+
+pub type Refusal = unavailable(Item) | same_point | same_line | parallel | off_paper(Point)
+
+pub fn Step.made(self) -> Item {
+  match self {
+    :draw(line, _, _) => :line(line)
+    :mark(point, _, _) => :point(point)
+  }
+}
+
+pub spec fn is_available(item: Item, paper: Paper, steps: [Step]) -> Bool {
+  paper.has(item) or any step in steps { step.made() == item }
+}
+
+spec fn is_legal(step: Step, paper: Paper, earlier: [Step]) -> Bool {
+  match step {
+    :draw(line, p, q) => is_available(:point(p), paper, earlier)
+      and is_available(:point(q), paper, earlier)
+      and not same_place(p, q)
+      and lies_on(p, line)
+      and lies_on(q, line)
+    :mark(point, l, m) => is_available(:line(l), paper, earlier)
+      and is_available(:line(m), paper, earlier)
+      and not are_parallel(l, m)
+      and lies_on(point, l)
+      and lies_on(point, m)
+      and paper.covers(point)
+  }
+}
+
+// A step that makes what was already available is allowed, but isn't kept in `steps`.
+pub type Construction { pub readonly paper: Paper, pub readonly steps: List<Step>, made: Set<Item> }
+  claim every at, step in @steps { is_legal(step, @paper, @steps[..at]) }
+  claim every at, step in @steps { not is_available(step.made(), @paper, @steps[..at]) }
+  claim every item: Item {
+    @made.has(item) == any step in @steps { step.made() == item }
+  }
+
+pub fn Construction.new(take paper: Paper) -> Construction {
+  Construction { paper, steps: [], made: Set() }
+}
+
+pub fn Construction.has(self, item: Item) -> Bool {
+  claim result == is_available(item, @paper, @steps)
+
+  @paper.has(item) or @made.has(item)
+}
+
+// Returns true if every goal has been made exactly, or was there from the start.
+pub fn Construction.reaches(self, goals: [Item]) -> Bool {
+  claim result == every goal in goals { is_available(goal, @paper, @steps) }
+
+  goals.all(goal => @has(goal))
+}
+
+// This is the length by which constructions are compared.
+pub fn Construction.line_count(self) -> Size { @steps.count(step => step is :draw(_, _, _)) }
+
+fn Construction.add(edit self, take step: Step) {
+  proved require is_legal(step, @paper, @steps)
+  claim @steps
+    == if (old self).has((old step).made()) { old @steps } else { old @steps + [old step] }
+  claim identical(@paper, old @paper)
+
+  if @has(step.made()) { return }
+  @made.add(step.made())
+  @steps.push(step)
+}
+
+pub fn Construction.draw(edit self, p: Point, q: Point) -> Line {
+  claim succeeds
+    == ((old self).has(:point(p)) and (old self).has(:point(q)) and not same_place(p, q))
+  claim if succeeds {
+    @has(:line(result)) and lies_on(p, result) and lies_on(q, result)
+  }
+
+  if not @has(:point(p)) { fail Refusal.unavailable(:point(p)) }
+  if not @has(:point(q)) { fail Refusal.unavailable(:point(q)) }
+  line = geometry.line_through(p, q) else fail Refusal.same_point
+  @add(:draw(line, p, q))
+  line
+}
+
+pub fn Construction.mark(edit self, l: Line, m: Line) -> Point {
+  claim if are_parallel(l, m) { fails }
+  claim succeeds
+    == ((old self).has(:line(l))
+      and (old self).has(:line(m))
+      and geometry.crossing(l, m) is some(point)
+      and @paper.covers(point))
+  claim if succeeds {
+    @has(:point(result)) and lies_on(result, l) and lies_on(result, m)
+  }
+
+  if not @has(:line(l)) { fail Refusal.unavailable(:line(l)) }
+  if not @has(:line(m)) { fail Refusal.unavailable(:line(m)) }
+  if l == m { fail Refusal.same_line }
+  point = geometry.crossing(l, m) else fail Refusal.parallel
+  if not @paper.covers(point) { fail Refusal.off_paper(point) }
+  @add(:mark(point, l, m))
+  point
+}
