@@ -4,6 +4,8 @@
 // form, and `==` and Sets can tell them apart.
 import big { Integer }
 
+pub data Fraction { top: Integer, bottom: Integer } where not bottom.is_zero()
+
 // The point (x/w, y/w).
 pub type Point { pub readonly x: Integer, pub readonly y: Integer, pub readonly w: Integer }
   claim @w.value() > 0
@@ -80,6 +82,13 @@ pub fn Point.of(x: Integer, y: Integer, w: Integer) -> Point? {
   if w.is_zero() { none } else { reduced_point(x, y, w) }
 }
 
+pub fn Point.at(x: Fraction, y: Fraction) -> Point {
+  claim result.x.value() * x.bottom.value() == x.top.value() * result.w.value()
+  claim result.y.value() * y.bottom.value() == y.top.value() * result.w.value()
+
+  reduced_point(x.top.mul(y.bottom), y.top.mul(x.bottom), x.bottom.mul(y.bottom))
+}
+
 // Returns none if the two points are the same.
 pub fn line_through(p: Point, q: Point) -> Line? {
   claim (result is none) == same_place(p, q)
@@ -115,3 +124,16 @@ fn fraction_text(top: Integer, bottom: Integer) -> Text {
 
 // Writes a point as "(4/3, 2)".
 pub fn Point.coordinates(self) -> Text { "({fraction_text(@x, @w)}, {fraction_text(@y, @w)})" }
+
+// Writes a term of an equation, such as "3x" or "x", without its sign.
+fn term_text(factor: Integer, variable: Str) -> Text {
+  if factor.abs().to_int() == 1 { variable } else { "{factor.abs()}{variable}" }
+}
+
+// Writes a line as "x - 4y = 3". In lowest terms, the first factor that isn't 0 is positive.
+pub fn Line.equation(self) -> Text {
+  var terms = List<Text>()
+  if not @a.is_zero() { terms.push(term_text(@a, "x")) }
+  if not @b.is_zero() { terms.push(term_text(@b, "y")) }
+  "{terms.join(if @b.negative { " - " } else { " + " })} = {@c.neg()}"
+}

@@ -32,3 +32,7 @@ test "a line has one form" (x: Small, y: Small, dx: Small, dy: Small, step: Scal
 
 expect line_through(at(1, 2), at(2, 4, 2)) is none
 expect at(0, -3, 6).coordinates() == "(0, -1/2)"
+expect joining(at(3, 0), at(7, 1)).equation() == "x - 4y = 3"
+expect joining(at(0, -1), at(-1, 1)).equation() == "2x + y = -1"
+expect joining(at(0, 1, 2), at(2, 1, 2)).equation() == "2y = 1"
+expect joining(at(0, 5), at(0, 1)).equation() == "x = 0"

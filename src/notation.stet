@@ -1,0 +1,129 @@
+// What challenge files and construction files share: one statement on a line, names and points.
+import big { Integer }
+import scan
+import ./geometry { Fraction, Line, Point }
+import ./paper { Item }
+
+// Something in a file that can't be understood, as opposed to a step that breaks the rules.
+pub data Mistake { line_number: Int?, message: Text }
+
+// An item may have several names. The first is its label, by which it's printed.
+pub type Names { items: Map<Text, Item>, labels: Map<Item, Text> }
+
+pub fn Names.new() -> Names { Names { items: Map(), labels: Map() } }
+
+pub fn Names.define(edit self, name: Str, item: Item) {
+  require not @items.has(name)
+
+  @items[name] = item
+  if not @labels.has(item) { @labels[item] = name }
+}
+
+pub fn Names.find(self, name: Str) -> Item? { @items.get(name) }
+
+pub fn Names.label(self, item: Item) -> Text? { @labels.get(item) }
+
+// Returns the item's label, or else its coordinates or equation.
+pub fn Names.describe(self, item: Item) -> Text {
+  @label(item) else match item {
+    :point(point) => point.coordinates()
+    :line(line) => line.equation()
+  }
+}
+
+const digits = ascii_set("0123456789")
+const name_bytes = ascii_set_where(c => c is 'a'..='z' | 'A'..='Z' | '0'..='9' | '_' | '\'')
+
+// One line of a file, which is read from left to right.
+pub type Statement { pub readonly line_number: Int, scanner: scan.Scanner }
+
+// Leaves out comments and blank lines.
+pub fn statements(text: Str) -> List<Statement> {
+  var found = List<Statement>()
+  for at, line in text.lines() {
+    content = line.cut('#').0.trim()
+    if content.is_empty() { continue }
+    found.push(Statement { line_number: at + 1, scanner: scan.new(content) })
+  }
+
+  found
+}
+
+pub fn Statement.mistake(self, message: Str) -> Mistake {
+  Mistake { line_number: @line_number, message }
+}
+
+pub fn Statement.eat(edit self, keyword: Str) -> Bool { @scanner.eat_keyword(keyword, name_bytes) }
+
+pub fn Statement.keyword(edit self, keyword: Str) {
+  if not @eat(keyword) { fail @mistake("expected `{keyword}`") }
+}
+
+pub fn Statement.end(edit self) {
+  if @scanner.skip_to_token() is not none {
+    fail @mistake("expected the end of the line, but found `{@scanner.rest}`")
+  }
+}
+
+fn Statement.name(edit self) -> Text? {
+  first = try @scanner.skip_to_token()
+  if first.is_letter() { @scanner.eat_word(name_bytes) } else { none }
+}
+
+// Reads the `NAME =` that begins a definition.
+pub fn Statement.new_name(edit self, names: Names) -> Text {
+  name = @name() else fail @mistake("expected a name, which begins with a letter")
+  if not @scanner.eat_token("=") { fail @mistake("expected `=` after {name}") }
+  if names.find(name) is not none { fail @mistake("the name {name} is already taken") }
+  name
+}
+
+// Reads a whole number from `low` to `high`. `what` says what it counts.
+pub fn Statement.count(edit self, low: Int, high: Int, what: Str) -> Int {
+  if @scanner.eat_word(digits).to_int() is some(count) and low <= count <= high { return count }
+  fail @mistake("expected a number of {what} from {low} to {high}")
+}
+
+fn Statement.natural(edit self) -> Integer {
+  word = @scanner.eat_word(digits)
+  if word.is_empty() or @scanner.peek() == '.' {
+    fail @mistake("expected a whole number or a fraction, such as 2 or 4/3")
+  }
+
+  Integer.parse_decimal(word, max_digits: word.size) else panic("digits make a number")
+}
+
+pub fn Statement.fraction(edit self) -> Fraction {
+  top = if @scanner.eat_token("-") { @natural().neg() } else { @natural() }
+  bottom = if @scanner.eat_token("/") { @natural() } else { Integer.from_int(1) }
+  if bottom.is_zero() { fail @mistake("a fraction can't have 0 below the bar") }
+  Fraction { top, bottom }
+}
+
+fn Statement.named_item(edit self, names: Names, expected: Str) -> (Text, Item) {
+  name = @name() else fail @mistake("expected {expected}")
+  item = names.find(name) else fail @mistake("nothing is called {name} yet")
+  (name, item)
+}
+
+// Reads a point's name or its coordinates.
+pub fn Statement.point(edit self, names: Names) -> Point {
+  if not @scanner.eat_token("(") {
+    (name, item) = @named_item(names, "a point, such as A or (2, 1)")
+    :point(point) = item else fail @mistake("{name} is a line, and a point is needed here")
+    return point
+  }
+
+  x = @fraction()
+  if not @scanner.eat_token(",") { fail @mistake("expected `,` between the coordinates") }
+  y = @fraction()
+  if not @scanner.eat_token(")") { fail @mistake("expected `)` after the coordinates") }
+  Point.at(x, y)
+}
+
+// Reads a line's name.
+pub fn Statement.line(edit self, names: Names) -> Line {
+  (name, item) = @named_item(names, "the name of a line")
+  :line(line) = item else fail @mistake("{name} is a point, and a line is needed here")
+  line
+}

@@ -1,0 +1,42 @@
+import ./helpers { at, joining }
+
+fn read_point(text: Str) -> Point {
+  var names = Names()
+  names.define("A'", :point(at(1, 2)))
+  names.define("l", :line(joining(at(0, 0), at(1, 1))))
+  var statement = statements(text)[0]
+  point = statement.point(names)
+  statement.end()
+  point
+}
+
+fn complaint(text: Str) -> Text {
+  _ = read_point(text) catch e { return e.message }
+  "none"
+}
+
+expect read_point("A'") == at(1, 2)
+expect read_point(" ( 2/4 , -3 ) # a comment") == at(1, -6, 2)
+expect statements("\n# a comment\r\na\n \nb").map(each => each.line_number) == [3, 5]
+
+test "a point's coordinates read back as the same point" (x: Int, y: Int, w: Int) {
+  if w != 0 { expect read_point(at(x, y, w).coordinates()) == at(x, y, w) }
+}
+
+test "a point that can't be read says why" {
+  expect complaint("B") == "nothing is called B yet"
+  expect complaint("l") == "l is a line, and a point is needed here"
+  expect complaint("3") == "expected a point, such as A or (2, 1)"
+  expect complaint("(0.333, 1)") == "expected a whole number or a fraction, such as 2 or 4/3"
+  expect complaint("(1/0, 1)") == "a fraction can't have 0 below the bar"
+  expect complaint("(1 2)") == "expected `,` between the coordinates"
+  expect complaint("(1, 2") == "expected `)` after the coordinates"
+  expect complaint("(1, 2) x") == "expected the end of the line, but found `x`"
+}
+
+test "an item is described by its first name" {
+  var names = Names()
+  expect names.describe(:point(at(1, 2))) == "(1, 2)"
+  for name in ["A", "B"] { names.define(name, :point(at(1, 2))) }
+  expect names.describe(:point(at(1, 2))) == "A"
+}
