@@ -73,6 +73,8 @@ fn reduced_line(a: Integer, b: Integer, c: Integer) -> Line {
     }
   }
 
+  claim result.a.value() * b.value() == a.value() * result.b.value()
+
   factor = common_factor(a, b, c)
   Line { a: divide_exactly(a, factor), b: divide_exactly(b, factor), c: divide_exactly(c, factor) }
 }
@@ -114,6 +116,44 @@ pub fn Line.contains(self, point: Point) -> Bool {
   claim result == lies_on(point, self)
 
   @a.mul(point.x).add(@b.mul(point.y)).add(@c.mul(point.w)).is_zero()
+}
+
+// Returns the point that's `share` of the way from p to q, which is (1 - share) p + share q.
+pub fn point_along(p: Point, q: Point, share: Fraction) -> Point {
+  spec p_part = (share.bottom.value() - share.top.value()) * q.w.value()
+  spec q_part = share.top.value() * p.w.value()
+  spec whole = share.bottom.value() * p.w.value() * q.w.value()
+  claim result.x.value() * whole == (p_part * p.x.value() + q_part * q.x.value()) * result.w.value()
+  claim result.y.value() * whole == (p_part * p.y.value() + q_part * q.y.value()) * result.w.value()
+
+  p_weight = share.bottom.sub(share.top).mul(q.w)
+  q_weight = share.top.mul(p.w)
+  reduced_point(
+    p_weight.mul(p.x).add(q_weight.mul(q.x)),
+    p_weight.mul(p.y).add(q_weight.mul(q.y)),
+    share.bottom.mul(p.w).mul(q.w),
+  )
+}
+
+// Returns the line through `point` that's at right angles to the vector (a, b).
+fn line_with_normal(a: Integer, b: Integer, point: Point) -> Line {
+  proved require a.value() != 0 or b.value() != 0
+  claim lies_on(point, result) and result.a.value() * b.value() == a.value() * result.b.value()
+
+  reduced_line(a.mul(point.w), b.mul(point.w), a.mul(point.x).add(b.mul(point.y)).neg())
+}
+
+pub fn Line.parallel_through(self, point: Point) -> Line {
+  claim lies_on(point, result) and are_parallel(result, self)
+
+  line_with_normal(@a, @b, point)
+}
+
+pub fn Line.perpendicular_through(self, point: Point) -> Line {
+  claim lies_on(point, result)
+  claim result.a.value() * @a.value() + result.b.value() * @b.value() == 0
+
+  line_with_normal(@b, @a.neg(), point)
 }
 
 fn fraction_text(top: Integer, bottom: Integer) -> Text {

@@ -84,6 +84,10 @@ pub fn Statement.count(edit self, low: Int, high: Int, what: Str) -> Int {
   fail @mistake("expected a number of {what} from {low} to {high}")
 }
 
+pub fn Statement.is_at_number(edit self) -> Bool {
+  @scanner.skip_to_token() is some('0'..='9' | '-')
+}
+
 fn Statement.natural(edit self) -> Integer {
   word = @scanner.eat_word(digits)
   if word.is_empty() or @scanner.peek() == '.' {

@@ -1,0 +1,50 @@
+const figure = "grid 4 3\nA = (0, 0)\nB = (4, 1)\nC = (1/2, 2)\nAB = line A B\n"
+
+fn goals_of(goals: Str) -> Text {
+  parse(figure + goals).goals.map(goal => Names().describe(goal)).join("; ")
+}
+
+fn complaint(text: Str) -> Text {
+  _ = parse(text) catch e { return "{e.line_number else 0}: {e.message}" }
+  "none"
+}
+
+test "each kind of goal" {
+  expect goals_of("goal point (2/4, 1)") == "(1/2, 1)"
+  expect goals_of("goal point 2/5 from B to C") == "(13/5, 7/5)"
+  expect goals_of("goal point -1/7 from C to (4, 2)") == "(0, 2)"
+  expect goals_of("goal divide A B into 3") == "(4/3, 1/3); (8/3, 2/3)"
+  expect goals_of("goal line C (0, 1/2)") == "6x - 2y = -1"
+  expect goals_of("goal parallel to AB through C") == "2x - 8y = -15"
+  expect goals_of("goal perpendicular to AB through C") == "4x + y = 4"
+}
+
+test "a goal that's asked for twice counts once" {
+  expect goals_of("goal divide A B into 2\ngoal point (2, 1/2)") == "(2, 1/2)"
+}
+
+test "the given figure is available" {
+  challenge = parse(figure + "goal point C")
+  expect ["C", "AB"].all(
+    name => challenge.names.find(name) is some(item) and challenge.paper.has(item)
+  )
+}
+
+test "a challenge that makes no sense says why" {
+  expect complaint("# nothing") == "0: the challenge is empty"
+  expect complaint(figure) == "0: the challenge has no goal"
+  expect complaint("A = (0, 0)") == "1: a challenge begins with its grid, such as `grid 4 3`"
+  expect complaint("grid 0 3") == "1: expected a number of squares from 1 to 60"
+  expect complaint("grid 3 61") == "1: expected a number of squares from 1 to 60"
+  expect complaint(figure + "A = (1, 1)") == "6: the name A is already taken"
+  expect complaint(figure + "D = (5, 1)") == "6: (5, 1) is off the paper"
+  expect complaint(figure + "l = line A (0, 0)") == "6: a line needs two different points"
+  expect complaint(figure + "l = line A (1/3, 0)")
+    == "6: (1/3, 0) is neither a grid point nor a given point"
+  expect complaint(figure + "goal point 2 from A to B") == "6: (8, 2) is off the paper"
+  expect complaint(figure + "goal divide A A into 2") == "6: a segment needs two different ends"
+  expect complaint(figure + "goal divide A B into 1")
+    == "6: expected a number of parts from 2 to 1000"
+  expect complaint(figure + "goal divide A B 3") == "6: expected `into`"
+  expect complaint(figure + "goal circle A B").starts_with("6: expected `point`, `divide`")
+}
