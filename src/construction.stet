@@ -16,6 +16,13 @@ pub fn Step.made(self) -> Item {
   }
 }
 
+fn Step.inputs(self) -> (Item, Item) {
+  match self {
+    :draw(_, p, q) => (:point(p), :point(q))
+    :mark(_, l, m) => (:line(l), :line(m))
+  }
+}
+
 pub spec fn is_available(item: Item, paper: Paper, steps: [Step]) -> Bool {
   paper.has(item) or any step in steps { step.made() == item }
 }
@@ -107,4 +114,65 @@ pub fn Construction.mark(edit self, l: Line, m: Line) -> Point {
   if not @paper.covers(point) { fail Refusal.off_paper(point) }
   @add(:mark(point, l, m))
   point
+}
+
+// Returns the goals, and all that went into the steps that made them.
+fn Construction.needed_for(self, goals: [Item]) -> Set<Item> {
+  claim every goal in goals { result.has(goal) }
+  claim every step in @steps {
+    if result.has(step.made()) { result.has(step.inputs().0) and result.has(step.inputs().1) }
+  }
+
+  var needed = Set.of(goals)
+  for at, step in reverse @steps {
+    invariant every goal in goals { needed.has(goal) }
+    invariant every i in at..@steps.size {
+      if needed.has(@steps[i].made()) {
+        needed.has(@steps[i].inputs().0) and needed.has(@steps[i].inputs().1)
+      }
+    }
+
+    if not needed.has(step.made()) { continue }
+    needed.add(step.inputs().0)
+    needed.add(step.inputs().1)
+  }
+
+  needed
+}
+
+// The earlier steps matter to a step only by making its inputs available.
+proof fn stays_legal(step: Step, paper: Paper, earlier: [Step], others: [Step]) {
+  require is_legal(step, paper, earlier)
+  require is_available(step.inputs().0, paper, others), is_available(step.inputs().1, paper, others)
+  claim is_legal(step, paper, others)
+}
+
+// Returns the construction without the steps that contributed nothing to the goals.
+pub fn Construction.trimmed(self, goals: [Item]) -> Construction {
+  claim identical(result.paper, @paper)
+  claim every step in result.steps { @steps.has(step) }
+  claim every goal in goals {
+    if @has(goal) { result.has(goal) }
+  }
+
+  needed = @needed_for(goals)
+  var kept = Construction(@paper)
+  for at, step in @steps {
+    invariant identical(kept.paper, @paper)
+    invariant every each in kept.steps { @steps.has(each) }
+    invariant every i in 0..at {
+      if needed.has(@steps[i].made()) { is_available(@steps[i].made(), @paper, kept.steps) }
+    }
+
+    if not needed.has(step.made()) { continue }
+    prove is_legal(step, @paper, @steps[..at])
+    prove is_available(step.inputs().0, @paper, @steps[..at])
+    prove is_available(step.inputs().1, @paper, @steps[..at])
+    prove is_available(step.inputs().0, @paper, kept.steps)
+    prove is_available(step.inputs().1, @paper, kept.steps)
+    proof stays_legal(step, @paper, @steps[..at], kept.steps)
+    kept.add(step)
+  }
+
+  kept
 }

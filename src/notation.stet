@@ -24,12 +24,7 @@ pub fn Names.find(self, name: Str) -> Item? { @items.get(name) }
 pub fn Names.label(self, item: Item) -> Text? { @labels.get(item) }
 
 // Returns the item's label, or else its coordinates or equation.
-pub fn Names.describe(self, item: Item) -> Text {
-  @label(item) else match item {
-    :point(point) => point.coordinates()
-    :line(line) => line.equation()
-  }
-}
+pub fn Names.describe(self, item: Item) -> Text { @label(item) else item.exact_text() }
 
 const digits = ascii_set("0123456789")
 const name_bytes = ascii_set_where(c => c is 'a'..='z' | 'A'..='Z' | '0'..='9' | '_' | '\'')
@@ -48,6 +43,8 @@ pub fn statements(text: Str) -> List<Statement> {
 
   found
 }
+
+pub fn Statement.text(self) -> Str { @scanner.text }
 
 pub fn Statement.mistake(self, message: Str) -> Mistake {
   Mistake { line_number: @line_number, message }

@@ -10,6 +10,17 @@ pub type Squares = Int where 1 <= it <= max_squares
 // Something that can be given, made or asked for.
 pub type Item = point(Point) | line(Line)
 
+pub fn Item.kind(self) -> Str {
+  if self is :point(_) { "point" } else { "line" }
+}
+
+pub fn Item.exact_text(self) -> Text {
+  match self {
+    :point(point) => point.coordinates()
+    :line(line) => line.equation()
+  }
+}
+
 // The corners are (0, 0) and (width, height).
 pub data Paper { width: Squares, height: Squares, given: Set<Item> = Set() }
 
