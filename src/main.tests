@@ -29,6 +29,42 @@ test "check replays the steps and accepts an exact answer" with scenarios {
   })
 }
 
+test "check removes dead ends and repeats, and mends the steps that used a repeat" with scenarios {
+  with_tool(() => {
+    steps = """
+      top = line (0, 2) B
+      up = line (1, 0) (1, 3)
+      C = cross up top
+      D = cross up AB
+      again = line B A
+      b = line C (2, 0)
+      P = cross b again
+      e = line (2, 3) (3, 1)
+      Q = cross e AB
+      """
+    stdout = """
+      1  top = line (0, 2) B      y = 2        not needed
+      2  up = line (1, 0) (1, 3)  x = 1        not needed
+      3  C = cross up top         (1, 2)       nothing new
+      4  D = cross up AB          (1, 5/4)     not needed
+      5  again = line B A         x - 4y = -4  nothing new
+      6  b = line C (2, 0)        2x + y = 4
+      7  P = cross b again        (4/3, 4/3)
+      8  e = line (2, 3) (3, 1)   2x + y = 7
+      9  Q = cross e AB           (8/3, 5/3)
+
+      Goal reached with 2 lines, after removing 5 steps that contributed nothing:
+
+      b = line (1, 2) (2, 0)
+      P = cross b AB
+      e = line (2, 3) (3, 1)
+      Q = cross e AB
+
+      """
+    expect run_command("check thirds -", input: steps) == CommandResult { stdout }
+  })
+}
+
 test "check refuses a near miss, and a crossing that isn't marked" with scenarios {
   with_tool(() => {
     steps = "b = line (1, 0) (2, 3)\nP = cross b AB\ne = line (2, 3) (3, 1)"

@@ -21,7 +21,7 @@ expect_text() {
 examples=$(dirname "$0")/../examples
 
 expect_exit 0 "$PROGRAM" check "$examples/thirds.challenge" "$examples/thirds.steps"
-expect_text out 'Goal reached with 6 lines.'
+expect_text out 'Goal reached with 2 lines, after removing 6 steps'
 
 expect_exit 2 "$PROGRAM" check missing missing
 expect_text err 'no such file or folder'
