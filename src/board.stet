@@ -1,0 +1,226 @@
+// The paper as the search sees it: lines can be taken back, and every crossing counts as marked.
+import ./construction { Construction }
+import ./geometry { Point }
+import ./paper { Item }
+import ./triple { Triple }
+
+// Why a search ended without an answer.
+pub type Stop = out_of_effort | out_of_memory | numbers_too_large
+
+// The most points and lines that are held at once. The largest grid has 3.2 million lines.
+const max_held = 5_000_000
+
+// A goal point, and how many more lines have to pass through it. It's met at 0 or below.
+type Target { point: Triple, lacking: Int }
+
+// The Sets only grow at the end, so a position in one stays valid until the board is rewound.
+pub type Board {
+  width: Int,
+  height: Int,
+  targets: List<Target> = [],
+  goal_lines: List<Triple> = [],
+  points: Set<Triple> = Set(),
+  lines: Set<Triple> = Set(),
+
+  // Every line through two of the first `joined` points.
+  pub readonly joins: Set<Triple> = Set(),
+  joined: Size = 0,
+
+  // Each line that would serve a goal and has a known point on it, with that point's position.
+  sightings: Map<Triple, Size> = Map(),
+
+  // The sightings that have a second point, and so can be drawn.
+  pub readonly aimed: Set<Triple> = Set(),
+
+  effort_left: Int,
+
+  // True once a point or a line has been left out for its size. Nothing can be ruled out after
+  // that.
+  pub readonly has_gaps: Bool = false,
+}
+
+// The sizes of a board's parts.
+pub type Snapshot {
+  points: Size,
+  lines: Size,
+  joins: Size,
+  joined: Size,
+  sightings: Size,
+  aimed: Size,
+}
+
+// One unit of effort is about one operation on a point and a line.
+pub fn Board.new(start: Construction, goals: [Item], effort: Int) -> Board {
+  require goals.all(goal => goal is not :point(point) or start.paper.covers(point))
+
+  var board = Board { width: start.paper.width, height: start.paper.height, effort_left: effort }
+  for goal in Set.of(goals) {
+    if start.has(goal) { continue }
+    triple = Triple.of(goal) else fail Stop.numbers_too_large
+    match goal {
+      :point(_) => board.targets.push(Target { point: triple, lacking: 2 })
+      :line(_) => board.goal_lines.push(triple)
+    }
+  }
+
+  // Lines come first, so that a target which they already meet is never sighted from itself.
+  var points = List<Triple>()
+  for item in start.paper.given.keys() + start.steps.map(step => step.made()) {
+    triple = board.noting_gap(Triple.of(item)) else continue
+    if item is :line(_) { board.draw(triple) } else { points.push(triple) }
+  }
+
+  for y in 0..=board.height {
+    for x in 0..=board.width { board.add_point(Triple.grid_point(x, y)) }
+  }
+
+  for point in points { board.add_point(point) }
+  for at in 0..board.lines.size { board.mark_crossings_of(at) }
+  board
+}
+
+fn Board.spend(edit self, effort: Int) {
+  if effort > @effort_left { fail Stop.out_of_effort }
+  if @points.size + @joins.size + @sightings.size > max_held { fail Stop.out_of_memory }
+  @effort_left -= effort
+}
+
+fn Board.noting_gap(edit self, triple: Triple?) -> Triple? {
+  if triple is none { @has_gaps = true }
+  triple
+}
+
+pub fn Board.is_drawn(self, line: Triple) -> Bool { @lines.has(line) }
+
+// The new line's crossings aren't points until `mark_crossings` is called.
+pub fn Board.draw(edit self, line: Triple) {
+  @spend(1 + @targets.size)
+  @lines.add(line)
+  for edit target in @targets {
+    if line.touches(target.point) { target.lacking -= 1 }
+  }
+}
+
+// Marks where the latest line crosses the others.
+pub fn Board.mark_crossings(edit self) { @mark_crossings_of(@lines.size - 1) }
+
+fn Board.mark_crossings_of(edit self, at: Size) {
+  @spend(at)
+  for earlier in 0..at {
+    point = @noting_gap(@lines.key_at(at).cross(@lines.key_at(earlier))) else continue
+    if point.is_within(@width, @height) { @add_point(point) }
+  }
+}
+
+fn Board.add_point(edit self, point: Triple) {
+  position = @points.size
+  if not @points.add(point) { return }
+  @spend(1 + @targets.size + @goal_lines.size)
+  for at in 0..@targets.size {
+    if @targets[at].lacking <= 0 { continue }
+    if @noting_gap(point.cross(@targets[at].point)) is some(line) { @sight(line, position) }
+  }
+
+  for at in 0..@goal_lines.size {
+    if @goal_lines[at].touches(point) { @sight(@goal_lines[at], position) }
+  }
+}
+
+fn Board.sight(edit self, line: Triple, position: Size) {
+  if @sightings.get_or_insert(line, position) != position { @aimed.add(line) }
+}
+
+// Brings `joins` up to date. It's slow, so it's left until they're needed.
+pub fn Board.join_points(edit self) {
+  for at in @joined..@points.size {
+    @spend(at)
+    for earlier in 0..at {
+      line = @noting_gap(@points.key_at(at).cross(@points.key_at(earlier))) else continue
+      @joins.add(line)
+    }
+  }
+
+  @joined = @points.size
+}
+
+// Returns a number of further lines that any solution has to draw, which is 0 only if every goal is
+// met. Each goal line counts, and so does each line that a target lacks, unless it might be one
+// that has been counted already. So every line that's counted serves a goal that isn't met yet.
+pub fn Board.lines_needed(edit self) -> Int {
+  @spend(@goal_lines.size)
+  var needed = @goal_lines.count(line => not @lines.has(line))
+  for at in 0..@targets.size {
+    if @targets[at].lacking <= 0 { continue }
+    @spend(at + @goal_lines.size)
+    needed += max(@targets[at].lacking - @shared_lines(at), 0)
+  }
+
+  needed
+}
+
+// Counts the undrawn lines through a target that also serve a goal line or an earlier target. It
+// stops at 2, since no target lacks more.
+fn Board.shared_lines(self, at: Size) -> Int {
+  point = @targets[at].point
+  var first: Triple? = none
+  for line in @goal_lines {
+    if not line.touches(point) or @lines.has(line) { continue }
+    if first is not none { return 2 }
+    first = line
+  }
+
+  for other in @targets[..at] {
+    if other.lacking <= 0 { continue }
+    line = point.cross(other.point) else return 2  // Counting too many is safe.
+    if @lines.has(line) or first == line { continue }
+    if first is not none { return 2 }
+    first = line
+  }
+
+  if first is none { 0 } else { 1 }
+}
+
+pub fn Board.snapshot(self) -> Snapshot {
+  Snapshot {
+    points: @points.size,
+    lines: @lines.size,
+    joins: @joins.size,
+    joined: @joined,
+    sightings: @sightings.size,
+    aimed: @aimed.size,
+  }
+}
+
+pub fn Board.rewind(edit self, to: Snapshot) {
+  for at in to.lines..@lines.size {
+    line = @lines.key_at(at)
+    for edit target in @targets {
+      if line.touches(target.point) { target.lacking += 1 }
+    }
+  }
+
+  truncate(edit @points, to.points)
+  truncate(edit @lines, to.lines)
+  truncate(edit @joins, to.joins)
+  truncate(edit @aimed, to.aimed)
+  while @sightings.size > to.sightings {
+    @sightings.swap_remove(@sightings.key_at(@sightings.size - 1))
+  }
+
+  @joined = to.joined
+}
+
+fn truncate(edit set: Set<Triple>, size: Size) {
+  while set.size > size { set.swap_remove(set.key_at(set.size - 1)) }
+}
+
+// Returns two points on each line that was drawn after `start`. They're the first two that were
+// known, so they were known before the line was drawn.
+pub fn Board.lines_since(self, start: Snapshot) -> List<(Point, Point)> {
+  List.filled_by(@lines.size - start.lines, at => {
+    line = @lines.key_at(start.lines + at)
+    [p, q, ..] = @points.keys().filter(point => line.touches(point))
+      else panic("a line joins two known points")
+    (p.to_point(), q.to_point())
+  })
+}
