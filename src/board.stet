@@ -21,6 +21,7 @@ pub type Board {
   goal_lines: List<Triple> = [],
   points: Set<Triple> = Set(),
   lines: Set<Triple> = Set(),
+  crossed: Size = 0,  // `points` has the crossings of this many lines.
 
   // Every line through two of the first `joined` points.
   pub readonly joins: Set<Triple> = Set(),
@@ -43,6 +44,7 @@ pub type Board {
 pub type Snapshot {
   points: Size,
   lines: Size,
+  crossed: Size,
   joins: Size,
   joined: Size,
   sightings: Size,
@@ -65,7 +67,7 @@ pub fn Board.new(start: Construction, goals: [Item], effort: Int) -> Board {
 
   // Lines come first, so that a target which they already meet is never sighted from itself.
   var points = List<Triple>()
-  for item in start.paper.given.keys() + start.steps.map(step => step.made()) {
+  for item in start.items() {
     triple = board.noting_gap(Triple.of(item)) else continue
     if item is :line(_) { board.draw(triple) } else { points.push(triple) }
   }
@@ -75,7 +77,7 @@ pub fn Board.new(start: Construction, goals: [Item], effort: Int) -> Board {
   }
 
   for point in points { board.add_point(point) }
-  for at in 0..board.lines.size { board.mark_crossings_of(at) }
+  board.mark_crossings()
   board
 }
 
@@ -101,15 +103,17 @@ pub fn Board.draw(edit self, line: Triple) {
   }
 }
 
-// Marks where the latest line crosses the others.
-pub fn Board.mark_crossings(edit self) { @mark_crossings_of(@lines.size - 1) }
-
-fn Board.mark_crossings_of(edit self, at: Size) {
-  @spend(at)
-  for earlier in 0..at {
-    point = @noting_gap(@lines.key_at(at).cross(@lines.key_at(earlier))) else continue
-    if point.is_within(@width, @height) { @add_point(point) }
+// Brings `points` up to date. It's left until they're needed, since most lines lead nowhere.
+pub fn Board.mark_crossings(edit self) {
+  for at in @crossed..@lines.size {
+    @spend(at)
+    for earlier in 0..at {
+      point = @noting_gap(@lines.key_at(at).cross(@lines.key_at(earlier))) else continue
+      if point.is_within(@width, @height) { @add_point(point) }
+    }
   }
+
+  @crossed = @lines.size
 }
 
 fn Board.add_point(edit self, point: Triple) {
@@ -184,6 +188,7 @@ pub fn Board.snapshot(self) -> Snapshot {
   Snapshot {
     points: @points.size,
     lines: @lines.size,
+    crossed: @crossed,
     joins: @joins.size,
     joined: @joined,
     sightings: @sightings.size,
@@ -207,6 +212,7 @@ pub fn Board.rewind(edit self, to: Snapshot) {
     @sightings.swap_remove(@sightings.key_at(@sightings.size - 1))
   }
 
+  @crossed = to.crossed
   @joined = to.joined
 }
 

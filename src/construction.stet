@@ -68,6 +68,9 @@ pub fn Construction.reaches(self, goals: [Item]) -> Bool {
   goals.all(goal => @has(goal))
 }
 
+// Lists the given figure, and then what the steps made. The grid's points are left out.
+pub fn Construction.items(self) -> List<Item> { @paper.given.keys() + @made.keys() }
+
 // This is the length by which constructions are compared.
 pub fn Construction.line_count(self) -> Size { @steps.count(step => step is :draw(_, _, _)) }
 

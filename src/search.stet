@@ -1,0 +1,133 @@
+// Looks for the fewest further lines that reach the goals, by trying every way with one line, then
+// with two, and so on. What it finds is replayed under the rules before anyone sees it.
+import ./board { Board, Stop }
+import ./construction { Construction }
+import ./geometry { Line, Point }
+import ./paper { Item }
+
+pub type Outcome =
+  | found(Construction)  // the start, with further steps that reach the goals
+  | none_within_limit    // every way with up to `max_lines` has been ruled out
+  | impossible           // every way has been ruled out, however long
+  | stopped(Stop)
+
+// Every way with fewer than `at_least` further lines has been ruled out, whatever the outcome.
+pub data Findings { outcome: Outcome, at_least: Int }
+
+pub fn search(start: Construction, goals: [Item], effort: Int, max_lines: Int? = none) -> Findings {
+  claim if result.outcome is :found(work) {
+    work.reaches(goals) and identical(work.paper, start.paper)
+  }
+
+  var at_least = 0
+  {
+    var explorer = Explorer { board: Board(start, goals, effort) }
+    beginning = explorer.board.snapshot()
+    var limit = explorer.board.lines_needed()
+    loop {
+      if not explorer.board.has_gaps { at_least = limit }
+      if max_lines is some(most) and limit > most { break }
+
+      explorer.has_hit_limit = false
+      if explorer.explore(limit, 0) {
+        work = replay(start, explorer.board.lines_since(beginning), goals)
+        return Findings { outcome: :found(work), at_least }
+      }
+
+      if not explorer.has_hit_limit { break }
+      limit += 1
+    }
+
+    if explorer.board.has_gaps { fail Stop.numbers_too_large }
+    Findings {
+      outcome: if explorer.has_hit_limit { :none_within_limit } else { :impossible },
+      at_least,
+    }
+  } catch stop {
+    Findings { outcome: :stopped(stop), at_least }
+  }
+}
+
+// If a whole pass never hits its limit, a higher limit would find nothing more.
+type Explorer { board: Board, has_hit_limit: Bool = true }
+
+// Returns true, with the lines left on the board, if `lines_left` more of them can meet the goals.
+//
+// Each set of lines is tried in just one order, which is that of `joins`, from the position `first`
+// on. That loses nothing: a line only ever adds points, so any set can be drawn by always taking
+// its earliest line in `joins`, and the lines that this opens up are added at the end.
+fn Explorer.explore(edit self, lines_left: Int, first: Size) -> Bool {
+  needed = @board.lines_needed()
+  if needed == 0 { return true }
+  if needed >= lines_left {
+    @has_hit_limit = true
+    return @aim(lines_left, 0)
+  }
+
+  @board.mark_crossings()
+  @board.join_points()
+  before = @board.snapshot()
+  for at in first..@board.joins.size {
+    line = @board.joins.key_at(at)
+    if @board.is_drawn(line) { continue }
+    @board.draw(line)
+    if @explore(lines_left - 1, at + 1) { return true }
+    @board.rewind(before)
+  }
+
+  false
+}
+
+// Like `explore`, once there's no line to spare. Each has to serve a goal, so only `aimed` is
+// tried.
+fn Explorer.aim(edit self, lines_left: Int, first: Size) -> Bool {
+  needed = @board.lines_needed()
+  if needed == 0 { return true }
+  if needed > lines_left { return false }
+
+  @board.mark_crossings()
+  before = @board.snapshot()
+  for at in first..@board.aimed.size {
+    line = @board.aimed.key_at(at)
+    if @board.is_drawn(line) { continue }
+    @board.draw(line)
+    if @aim(lines_left - 1, at + 1) { return true }
+    @board.rewind(before)
+  }
+
+  false
+}
+
+// Draws a line through each pair of points, and marks those points and the goals as they're needed.
+fn replay(start: Construction, pairs: [(Point, Point)], goals: [Item]) -> Construction {
+  claim result.reaches(goals) and identical(result.paper, start.paper)
+
+  var work = start
+  {
+    for (p, q) in pairs {
+      mark_if_new(edit work, p)
+      mark_if_new(edit work, q)
+      _ = work.draw(p, q)
+    }
+
+    for goal in goals {
+      if goal is :point(point) { mark_if_new(edit work, point) }
+    }
+  } catch _ {
+    panic("the search proposed an illegal step")
+  }
+
+  if not work.reaches(goals) { panic("the search missed a goal") }
+  work
+}
+
+fn mark_if_new(edit work: Construction, point: Point) {
+  if work.has(:point(point)) { return }
+  var through = List<Line>()
+  for item in work.items() {
+    if item is :line(line) and line.contains(point) { through.push(line) }
+  }
+
+  [l, m, ..] = through else panic("the search used a point where no lines cross")
+  _ = work.mark(l, m)
+}
