@@ -1,8 +1,10 @@
 // What each command says. Nothing here reads or prints.
 import unicode
 import ./attempt { Attempt, Entry }
+import ./board { Stop }
 import ./challenge { Challenge }
 import ./construction { Construction }
+import ./solver { Answer, Doubt }
 import ./transcript
 
 pub data Report { text: Text, is_success: Bool }
@@ -34,6 +36,33 @@ pub fn check(challenge: Challenge, attempt: Attempt) -> Report {
   }
 
   Report { text, is_success: true }
+}
+
+// The text is a file of steps, with the verdict in comments.
+pub fn solve(challenge: Challenge, effort: Int) -> Report {
+  answer = solver.solve(Construction(challenge.paper), challenge.goals, effort)
+  work = answer.construction() else return Report { text: verdict(answer), is_success: false }
+  Report { text: verdict(answer) + transcript.write(work.steps, challenge.names), is_success: true }
+}
+
+fn verdict(answer: Answer) -> Text {
+  match answer {
+    :shortest(work) => "# Shortest, with {lines(work.line_count())}: every shorter construction has been ruled out.\n"
+    :perhaps_shortest(work, doubt) => "# The best found has {lines(work.line_count())}, but a shorter one may exist.\n{explain(doubt)}"
+    :impossible => "# The goal can't be reached on this paper.\n"
+    :unknown(doubt) => "# No way to the goal was found, but one may exist.\n{explain(doubt)}"
+  }
+}
+
+fn explain(doubt: Doubt) -> Text {
+  floor = if doubt.at_least > 0 { "It takes at least {lines(doubt.at_least)} in all. " } else { "" }
+  "# {floor}{stop_reason(doubt.stop)}\n"
+}
+
+table stop_reason(stop: Stop) -> Str {
+  :out_of_effort     => "The search used up its effort, which --effort raises."
+  :out_of_memory     => "The search met more points and lines than it can hold."
+  :numbers_too_large => "Some fractions were too large for the search."
 }
 
 fn lines(count: Int) -> Text { count.with_noun("line", "lines") }

@@ -10,8 +10,19 @@ import ./notation { Mistake }
 // Checks and solves graph paper challenges that allow only an unmarked ruler.
 type Command =
   | check(challenge: cli.File, steps: cli.FileOrDash)  // replay a student's steps
+  | solve(challenge: cli.File, Bound)                  // find a shortest construction
+
+// How much the search may do, in millions of operations.
+type Effort = Int where 1 <= it <= Int.max_value() / 1_000_000
+
+data Bound {
+  effort: Effort = 100,  // how hard to search, in millions of operations
+}
 
 Command is cli.Cli
+Bound is cli.Cli { effort as "--effort N" }
+
+fn Bound.operations(self) -> Int { @effort * 1_000_000 }
 
 // A file that can't be read or understood.
 type BadInput { message: Text }
@@ -42,6 +53,8 @@ fn run(command: Command) -> Report {
       task = read_challenge(challenge_file)
       commands.check(task, read_attempt(task, steps_file))
     }
+    :solve(challenge_file, bound) =>
+      commands.solve(read_challenge(challenge_file), bound.operations())
   }
 }
 

@@ -99,6 +99,50 @@ test "an illegal step fails an answer that had reached the goal" with scenarios 
   })
 }
 
+test "solve prints a shortest construction, which check accepts" with scenarios {
+  with_tool(() => {
+    stdout = """
+      # Shortest, with 2 lines: every shorter construction has been ruled out.
+      l1 = line (0, 0) (1, 1)
+      l2 = line (1, 0) (2, 1)
+      P1 = cross AB l1
+      P2 = cross AB l2
+
+      """
+    expect run_command("solve thirds") == CommandResult { stdout }
+    expect run_command("check thirds -", input: stdout).stdout.ends_with("with 2 lines.\n")
+  })
+}
+
+test "solve tells an impossible goal from one that it gave up on" with scenarios {
+  with_tool(() => {
+    write_file("square", "grid 1 1\ngoal point (1/2, 0)")
+    expect run_command("solve square")
+      == CommandResult { exit_code: 1, stdout: "# The goal can't be reached on this paper.\n" }
+
+    write_file("hard", "grid 6 6\ngoal point (100/97, 200/101)")
+    stdout = """
+      # No way to the goal was found, but one may exist.
+      # It takes at least 5 lines in all. The search used up its effort, which --effort raises.
+
+      """
+    expect run_command("solve hard --effort 1") == CommandResult { exit_code: 1, stdout }
+  })
+}
+
+test "solve doesn't say shortest if it couldn't search through a given point" with scenarios {
+  with_tool(() => {
+    write_file("huge", "grid 1 1\nl1 = (1/100000000000000000000000, 0)\ngoal line (0, 0) (1, 1)")
+    stdout = """
+      # The best found has 1 line, but a shorter one may exist.
+      # Some fractions were too large for the search.
+      l2 = line (0, 0) (1, 1)
+
+      """
+    expect run_command("solve huge") == CommandResult { stdout }
+  })
+}
+
 fn refused(message: Str) -> CommandResult {
   CommandResult { exit_code: 2, stderr: "ruler: {message}\n" }
 }
