@@ -33,7 +33,7 @@ pub type Board {
   // The sightings that have a second point, and so can be drawn.
   pub readonly aimed: Set<Triple> = Set(),
 
-  effort_left: Int,
+  pub readonly effort_left: Int,
 
   // True once a point or a line has been left out for its size. Nothing can be ruled out after
   // that.

@@ -104,8 +104,8 @@ test "solve prints a shortest construction, which check accepts" with scenarios 
     stdout = """
       # Shortest, with 2 lines: every shorter construction has been ruled out.
       l1 = line (0, 0) (1, 1)
-      l2 = line (1, 0) (2, 1)
       P1 = cross AB l1
+      l2 = line (1, 0) (2, 1)
       P2 = cross AB l2
 
       """

@@ -6,16 +6,16 @@ import ./geometry { Line, Point }
 import ./paper { Item }
 
 pub type Outcome =
-  | found(Construction)  // the start, with further steps that reach the goals
-  | none_within_limit    // every way with up to `max_lines` has been ruled out
-  | impossible           // every way has been ruled out, however long
+  | found(Construction, Int)  // the start with steps that reach the goals, and the effort left
+  | none_within_limit         // every way with up to `max_lines` has been ruled out
+  | impossible                // every way has been ruled out, however long
   | stopped(Stop)
 
 // Every way with fewer than `at_least` further lines has been ruled out, whatever the outcome.
 pub data Findings { outcome: Outcome, at_least: Int }
 
 pub fn search(start: Construction, goals: [Item], effort: Int, max_lines: Int? = none) -> Findings {
-  claim if result.outcome is :found(work) {
+  claim if result.outcome is :found(work, _) {
     work.reaches(goals) and identical(work.paper, start.paper)
   }
 
@@ -31,7 +31,7 @@ pub fn search(start: Construction, goals: [Item], effort: Int, max_lines: Int? =
       explorer.has_hit_limit = false
       if explorer.explore(limit, 0) {
         work = replay(start, explorer.board.lines_since(beginning), goals)
-        return Findings { outcome: :found(work), at_least }
+        return Findings { outcome: :found(work, explorer.board.effort_left), at_least }
       }
 
       if not explorer.has_hit_limit { break }

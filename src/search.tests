@@ -11,7 +11,7 @@ fn findings_for(text: Str, effort: Int = plenty, max_lines: Int? = none) -> Find
 }
 
 fn Findings.lines(self) -> Int? {
-  if @outcome is :found(work) { work.line_count() } else { none }
+  if @outcome is :found(work, _) { work.line_count() } else { none }
 }
 
 const seventh = "grid 2 2\ngoal point (1/7, 3/7)"

@@ -26,18 +26,40 @@ pub fn solve(start: Construction, goals: [Item], effort: Int) -> Answer {
     work.reaches(goals) and identical(work.paper, start.paper)
   }
 
-  judge(start.line_count(), search.search(start, goals, effort))
+  // Goals that are too hard together are often easy one by one, which gives a length to beat.
+  has_several = goals.count(goal => not start.has(goal)) > 1
+  share = if has_several { effort / 4 } else { 0 }
+  best = if has_several { one_by_one(start, goals, share) } else { none }
+
+  drawn = start.line_count()
+  max_lines = best.map(work => work.line_count() - drawn - 1)
+  judge(best, drawn, search.search(start, goals, effort - share, max_lines))
 }
 
-// `drawn` is the number of lines that the search started from.
-fn judge(drawn: Size, findings: Findings) -> Answer {
+// Reaches each goal in turn, by the fewest lines from where the last one left off.
+fn one_by_one(start: Construction, goals: [Item], effort: Int) -> Construction? {
+  claim if result is some(work) { work.reaches(goals) and identical(work.paper, start.paper) }
+
+  var work = start, effort_left = effort
+  for goal in goals {
+    if work.has(goal) { continue }
+    :found(further, left) = search.search(work, [goal], effort_left).outcome else return none
+    (work, effort_left) = (further, left)
+  }
+
+  if not work.reaches(goals) { panic("a search keeps the steps that it starts from") }
+  work
+}
+
+// Weighs a search for something shorter than `known`. It started from `drawn` lines.
+fn judge(known: Construction?, drawn: Size, findings: Findings) -> Answer {
   claim if result is :shortest(work) { work.line_count() <= drawn + findings.at_least }
   claim if result is :impossible { findings.outcome is :impossible }
 
   // A search that wasn't stopped leaves a doubt only if it had to pass over large numbers.
   stop = if findings.outcome is :stopped(reason) { reason } else { Stop.numbers_too_large }
   doubt = Doubt { at_least: drawn + findings.at_least, stop }
-  :found(best) = findings.outcome else {
+  best = (if findings.outcome is :found(work, _) { some(work) } else { known }) else {
     return if findings.outcome is :impossible { :impossible } else { :unknown(doubt) }
   }
 
