@@ -45,6 +45,26 @@ pub fn solve(challenge: Challenge, effort: Int) -> Report {
   Report { text: verdict(answer) + transcript.write(work.steps, challenge.names), is_success: true }
 }
 
+pub fn shorten(challenge: Challenge, attempt: Attempt, effort: Int) -> Report {
+  if not attempt.construction.reaches(challenge.goals) {
+    return Report { text: missing_goals(challenge, attempt), is_success: false }
+  }
+
+  kept = attempt.construction.trimmed(challenge.goals)
+  answer = solver.shorten(kept, challenge.goals, effort)
+  best = answer.construction() else panic("the student's construction is one answer")
+  (comparison, steps) = if best.line_count() < kept.line_count() {
+    ("A shorter one was found.", transcript.write(best.steps, challenge.names))
+  } else {
+    ("No shorter one was found.", in_students_names(kept, challenge, attempt))
+  }
+
+  Report {
+    text: "# Your construction needs {lines(kept.line_count())}. {comparison}\n{verdict(answer)}{steps}",
+    is_success: true,
+  }
+}
+
 fn verdict(answer: Answer) -> Text {
   match answer {
     :shortest(work) => "# Shortest, with {lines(work.line_count())}: every shorter construction has been ruled out.\n"

@@ -9,8 +9,9 @@ import ./notation { Mistake }
 
 // Checks and solves graph paper challenges that allow only an unmarked ruler.
 type Command =
-  | check(challenge: cli.File, steps: cli.FileOrDash)  // replay a student's steps
-  | solve(challenge: cli.File, Bound)                  // find a shortest construction
+  | check(challenge: cli.File, steps: cli.FileOrDash)           // replay a student's steps
+  | shorten(challenge: cli.File, steps: cli.FileOrDash, Bound)  // look for a shorter construction
+  | solve(challenge: cli.File, Bound)                           // find a shortest construction
 
 // How much the search may do, in millions of operations.
 type Effort = Int where 1 <= it <= Int.max_value() / 1_000_000
@@ -52,6 +53,10 @@ fn run(command: Command) -> Report {
     :check(challenge_file, steps_file) => {
       task = read_challenge(challenge_file)
       commands.check(task, read_attempt(task, steps_file))
+    }
+    :shorten(challenge_file, steps_file, bound) => {
+      task = read_challenge(challenge_file)
+      commands.shorten(task, read_attempt(task, steps_file), bound.operations())
     }
     :solve(challenge_file, bound) =>
       commands.solve(read_challenge(challenge_file), bound.operations())

@@ -4,11 +4,13 @@ import server/scenarios { CommandResult, run_command, start_command, write_file 
 
 const thirds: [u8] = embed "../examples/thirds.challenge"
 const answer: [u8] = embed "../examples/thirds.steps"
+const detour: [u8] = embed "../examples/thirds-detour.steps"
 
 fn with_tool(scene: fn()) {
   scenarios.run(main, autostart: false, () => {
     write_file("thirds", thirds)
     write_file("answer", answer)
+    write_file("detour", detour)
     scene()
   })
 }
@@ -140,6 +142,44 @@ test "solve doesn't say shortest if it couldn't search through a given point" wi
 
       """
     expect run_command("solve huge") == CommandResult { stdout }
+  })
+}
+
+test "shorten certifies a shortest answer in the student's own names" with scenarios {
+  with_tool(() => {
+    stdout = """
+      # Your construction needs 2 lines. No shorter one was found.
+      # Shortest, with 2 lines: every shorter construction has been ruled out.
+      b = line (1, 2) (2, 0)
+      P = cross b AB
+      e = line (2, 3) (3, 1)
+      R = cross e AB
+
+      """
+    expect run_command("shorten thirds answer") == CommandResult { stdout }
+  })
+}
+
+test "shorten beats a detour that trimming can't remove" with scenarios {
+  with_tool(() => {
+    stdout = """
+      # Your construction needs 4 lines. A shorter one was found.
+      # Shortest, with 2 lines: every shorter construction has been ruled out.
+      l1 = line (0, 0) (1, 1)
+      P1 = cross AB l1
+      l2 = line (1, 0) (2, 1)
+      P2 = cross AB l2
+
+      """
+    expect run_command("shorten thirds detour") == CommandResult { stdout }
+  })
+}
+
+test "shorten needs an answer that reaches the goal" with scenarios {
+  with_tool(() => {
+    stdout = "Goal not reached. Still missing:\n  the point (8/3, 5/3)\n"
+    expect run_command("shorten thirds -", input: "a = line (0, 0) (1, 1)\nP = cross a AB")
+      == CommandResult { exit_code: 1, stdout }
   })
 }
 

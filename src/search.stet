@@ -14,10 +14,14 @@ pub type Outcome =
 // Every way with fewer than `at_least` further lines has been ruled out, whatever the outcome.
 pub data Findings { outcome: Outcome, at_least: Int }
 
+pub spec fn completes(work: Construction, start: Construction, goals: [Item]) -> Bool {
+  work.reaches(goals)
+    and identical(work.paper, start.paper)
+    and start.steps.is_prefix_of(work.steps)
+}
+
 pub fn search(start: Construction, goals: [Item], effort: Int, max_lines: Int? = none) -> Findings {
-  claim if result.outcome is :found(work, _) {
-    work.reaches(goals) and identical(work.paper, start.paper)
-  }
+  claim if result.outcome is :found(work, _) { completes(work, start, goals) }
 
   var at_least = 0
   {
@@ -100,7 +104,7 @@ fn Explorer.aim(edit self, lines_left: Int, first: Size) -> Bool {
 
 // Draws a line through each pair of points, and marks those points and the goals as they're needed.
 fn replay(start: Construction, pairs: [(Point, Point)], goals: [Item]) -> Construction {
-  claim result.reaches(goals) and identical(result.paper, start.paper)
+  claim completes(result, start, goals)
 
   var work = start
   {

@@ -2,7 +2,7 @@
 import ./board { Stop }
 import ./construction { Construction }
 import ./paper { Item }
-import ./search { Findings }
+import ./search { Findings, completes }
 
 // Why a search left the question open. Every construction has `at_least` this many lines.
 pub data Doubt { at_least: Int, stop: Stop }
@@ -22,23 +22,48 @@ pub fn Answer.construction(self) -> read Construction? {
 
 // Extends `start` to the goals with as few lines as can be found. Counts include its own lines.
 pub fn solve(start: Construction, goals: [Item], effort: Int) -> Answer {
-  claim if result.construction() is some(work) {
-    work.reaches(goals) and identical(work.paper, start.paper)
-  }
+  claim if result.construction() is some(work) { completes(work, start, goals) }
+
+  improve(start, goals, none, effort)
+}
+
+// Looks for a construction with fewer lines than `known`, and answers with `known` if it finds
+// none.
+pub fn shorten(known: Construction, goals: [Item], effort: Int) -> Answer {
+  require known.reaches(goals)
+  claim result.construction() is some(work)
+    and work.reaches(goals)
+    and identical(work.paper, known.paper)
+
+  improve(Construction(known.paper), goals, known, effort)
+}
+
+fn improve(start: Construction, goals: [Item], known: Construction?, effort: Int) -> Answer {
+  proved require if known is some(work) { completes(work, start, goals) }
+  claim if result.construction() is some(work) { completes(work, start, goals) }
+  claim if known is not none { result.construction() is not none }
 
   // Goals that are too hard together are often easy one by one, which gives a length to beat.
-  has_several = goals.count(goal => not start.has(goal)) > 1
-  share = if has_several { effort / 4 } else { 0 }
-  best = if has_several { one_by_one(start, goals, share) } else { none }
+  var best = known, effort_left = effort
+  if goals.count(goal => not start.has(goal)) > 1 {
+    effort_left -= effort / 4
+    best = shorter(best, one_by_one(start, goals, effort / 4))
+  }
 
   drawn = start.line_count()
   max_lines = best.map(work => work.line_count() - drawn - 1)
-  judge(best, drawn, search.search(start, goals, effort - share, max_lines))
+  judge(best, drawn, search.search(start, goals, effort_left, max_lines))
+}
+
+// A tie goes to the first.
+fn shorter(first: Construction?, second: Construction?) -> Construction? {
+  one = first else return second
+  if second is some(other) and other.line_count() < one.line_count() { second } else { first }
 }
 
 // Reaches each goal in turn, by the fewest lines from where the last one left off.
 fn one_by_one(start: Construction, goals: [Item], effort: Int) -> Construction? {
-  claim if result is some(work) { work.reaches(goals) and identical(work.paper, start.paper) }
+  claim if result is some(work) { completes(work, start, goals) }
 
   var work = start, effort_left = effort
   for goal in goals {
@@ -59,7 +84,8 @@ fn judge(known: Construction?, drawn: Size, findings: Findings) -> Answer {
   // A search that wasn't stopped leaves a doubt only if it had to pass over large numbers.
   stop = if findings.outcome is :stopped(reason) { reason } else { Stop.numbers_too_large }
   doubt = Doubt { at_least: drawn + findings.at_least, stop }
-  best = (if findings.outcome is :found(work, _) { some(work) } else { known }) else {
+  found: Construction? = if findings.outcome is :found(work, _) { work } else { none }
+  best = shorter(known, found) else {
     return if findings.outcome is :impossible { :impossible } else { :unknown(doubt) }
   }
 
