@@ -13,14 +13,13 @@ pub data Attempt { construction: Construction, names: Names, entries: List<Entry
 // A step that can be read, but breaks the rules.
 pub data IllegalStep { line_number: Int, reason: Text }
 
+pub fn Attempt.new(challenge: Challenge) -> Attempt {
+  Attempt { construction: Construction(challenge.paper), names: challenge.names, entries: [] }
+}
+
 // Stops at the first Mistake or IllegalStep.
 pub fn replay(challenge: Challenge, text: Str) -> Attempt {
-  var attempt = Attempt {
-    construction: Construction(challenge.paper),
-    names: challenge.names,
-    entries: [],
-  }
-
+  var attempt = Attempt(challenge)
   var statements = notation.statements(text)
   for edit statement in statements { attempt.play(edit statement) }
   attempt

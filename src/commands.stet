@@ -65,18 +65,52 @@ pub fn shorten(challenge: Challenge, attempt: Attempt, effort: Int) -> Report {
   }
 }
 
-fn verdict(answer: Answer) -> Text {
+// Gives away the next line of the best way to finish, and any crossings to mark before it. The text
+// can be added to the student's file.
+pub fn hint(challenge: Challenge, attempt: Attempt, effort: Int) -> Report {
+  start = attempt.construction
+  if start.reaches(challenge.goals) {
+    return Report { text: "# The goal has been reached.\n", is_success: true }
+  }
+
+  answer = solver.solve(start, challenge.goals, effort)
+  work = answer.construction()
+    else return Report { text: verdict(answer, start.line_count()), is_success: false }
+
+  rest = work.steps[start.steps.size..]
+  next = if rest.find_where(step => step is :draw(_, _, _)) is some(at) {
+    rest[..at + 1]
+  } else {
+    rest
+  }
+
+  more = work.line_count() - start.line_count()
+  outlook = if more == 0 {
+    "No more lines are needed"
+  } else if answer is :shortest(_) {
+    "You can finish with {more_lines(more)}, and no fewer"
+  } else {
+    "You can finish with {more_lines(more)}, or perhaps fewer"
+  }
+
+  Report { text: "# {outlook}. Next:\n{transcript.write(next, attempt.names)}", is_success: true }
+}
+
+// `drawn` is the number of lines that the search had to start from.
+fn verdict(answer: Answer, drawn: Int = 0) -> Text {
   match answer {
     :shortest(work) => "# Shortest, with {lines(work.line_count())}: every shorter construction has been ruled out.\n"
-    :perhaps_shortest(work, doubt) => "# The best found has {lines(work.line_count())}, but a shorter one may exist.\n{explain(doubt)}"
+    :perhaps_shortest(work, doubt) => "# The best found has {lines(work.line_count())}, but a shorter one may exist.\n{explain(doubt, drawn)}"
     :impossible => "# The goal can't be reached on this paper.\n"
-    :unknown(doubt) => "# No way to the goal was found, but one may exist.\n{explain(doubt)}"
+    :unknown(doubt) => "# No way to the goal was found, but one may exist.\n{explain(doubt, drawn)}"
   }
 }
 
-fn explain(doubt: Doubt) -> Text {
-  floor = if doubt.at_least > 0 { "It takes at least {lines(doubt.at_least)} in all. " } else { "" }
-  "# {floor}{stop_reason(doubt.stop)}\n"
+fn explain(doubt: Doubt, drawn: Int) -> Text {
+  needed = doubt.at_least - drawn
+  if needed == 0 { return "# {stop_reason(doubt.stop)}\n" }
+  amount = if drawn == 0 { lines(needed) } else { more_lines(needed) }
+  "# It takes at least {amount}. {stop_reason(doubt.stop)}\n"
 }
 
 table stop_reason(stop: Stop) -> Str {
@@ -86,6 +120,8 @@ table stop_reason(stop: Stop) -> Str {
 }
 
 fn lines(count: Int) -> Text { count.with_noun("line", "lines") }
+
+fn more_lines(count: Int) -> Text { count.with_noun("more line", "more lines") }
 
 // Writes the steps that were kept of an attempt. The names of the others are gone with them.
 fn in_students_names(kept: Construction, challenge: Challenge, attempt: Attempt) -> Text {

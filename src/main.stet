@@ -10,6 +10,7 @@ import ./notation { Mistake }
 // Checks and solves graph paper challenges that allow only an unmarked ruler.
 type Command =
   | check(challenge: cli.File, steps: cli.FileOrDash)           // replay a student's steps
+  | hint(challenge: cli.File, steps: cli.FileOrDash?, Bound)    // suggest the next line
   | shorten(challenge: cli.File, steps: cli.FileOrDash, Bound)  // look for a shorter construction
   | solve(challenge: cli.File, Bound)                           // find a shortest construction
 
@@ -53,6 +54,11 @@ fn run(command: Command) -> Report {
     :check(challenge_file, steps_file) => {
       task = read_challenge(challenge_file)
       commands.check(task, read_attempt(task, steps_file))
+    }
+    :hint(challenge_file, steps_file, bound) => {
+      task = read_challenge(challenge_file)
+      so_far = if steps_file is some(file) { read_attempt(task, file) } else { Attempt(task) }
+      commands.hint(task, so_far, bound.operations())
     }
     :shorten(challenge_file, steps_file, bound) => {
       task = read_challenge(challenge_file)

@@ -125,7 +125,7 @@ test "solve tells an impossible goal from one that it gave up on" with scenarios
     write_file("hard", "grid 6 6\ngoal point (100/97, 200/101)")
     stdout = """
       # No way to the goal was found, but one may exist.
-      # It takes at least 5 lines in all. The search used up its effort, which --effort raises.
+      # It takes at least 5 lines. The search used up its effort, which --effort raises.
 
       """
     expect run_command("solve hard --effort 1") == CommandResult { exit_code: 1, stdout }
@@ -179,6 +179,52 @@ test "shorten needs an answer that reaches the goal" with scenarios {
   with_tool(() => {
     stdout = "Goal not reached. Still missing:\n  the point (8/3, 5/3)\n"
     expect run_command("shorten thirds -", input: "a = line (0, 0) (1, 1)\nP = cross a AB")
+      == CommandResult { exit_code: 1, stdout }
+  })
+}
+
+test "hints give one line at a time, and build on the student's steps" with scenarios {
+  with_tool(() => {
+    expect run_command("hint thirds").stdout
+      == "# You can finish with 2 more lines, and no fewer. Next:\nl1 = line (0, 0) (1, 1)\n"
+
+    var steps = "l1 = line (1, 2) (2, 0)\n"
+    for stdout in [
+      "# You can finish with 1 more line, and no fewer. Next:\nP1 = cross AB l1\nl2 = line (1, 0) (2, 1)\n",
+      "# No more lines are needed. Next:\nP2 = cross AB l2\n",
+      "# The goal has been reached.\n",
+    ] {
+      expect run_command("hint thirds -", input: steps) == CommandResult { stdout }
+      steps.add(stdout)
+    }
+  })
+}
+
+test "following the hints leads to the goal, even if the search can't finish" with scenarios {
+  with_tool(() => {
+    write_file(
+      "three",
+      "grid 2 2\ngoal point (1/7, 3/7)\ngoal point (10/11, 3/11)\ngoal point (20/13, 9/13)",
+    )
+    var steps = ""
+    for _ in 0..15 {
+      steps.add(run_command("hint three - --effort 1", input: steps).stdout)
+    }
+
+    expect steps.starts_with("# You can finish with 13 more lines, or perhaps fewer. Next:\n")
+    expect run_command("check three -", input: steps).exit_code == 0
+  })
+}
+
+test "a hint that isn't found says what was ruled out" with scenarios {
+  with_tool(() => {
+    write_file("hard", "grid 6 6\ngoal point (100/97, 200/101)")
+    stdout = """
+      # No way to the goal was found, but one may exist.
+      # It takes at least 5 more lines. The search used up its effort, which --effort raises.
+
+      """
+    expect run_command("hint hard - --effort 1", input: "l = line (0, 0) (1, 0)")
       == CommandResult { exit_code: 1, stdout }
   })
 }
