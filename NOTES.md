@@ -2,7 +2,8 @@
 
 ## Open questions about the spec
 - **Do the paper's printed lines count as drawn?** The spec speaks only of lines that are drawn
-  through known points. So the grid's points are known from the start, and its lines aren't.
+  through known points. So the grid's points are known from the start, and its lines aren't,
+  unless the challenge says `ruled`.
 - **May lines cross off the paper?** A student couldn't mark that point, so it's refused. The edge
   is on the paper. "Shortest" means shortest on this sheet.
 - **What makes a construction shorter?** Fewer lines drawn. Marking a crossing is free, and so is

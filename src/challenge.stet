@@ -42,8 +42,19 @@ fn read_grid(edit statement: Statement) -> Challenge {
 
   width: Squares = statement.count(1, max_squares, "squares")
   height: Squares = statement.count(1, max_squares, "squares")
+  var challenge = Challenge { paper: Paper { width, height }, names: Names(), goals: [] }
+  if statement.eat("ruled") {
+    for x in 0..=width { challenge.give("x{x}", ruling((x, 0), (x, 1))) }
+    for y in 0..=height { challenge.give("y{y}", ruling((0, y), (1, y))) }
+  }
+
   statement.end()
-  Challenge { paper: Paper { width, height }, names: Names(), goals: [] }
+  challenge
+}
+
+fn ruling(from: (Int, Int), to: (Int, Int)) -> Item {
+  line = geometry.line_through(Point.whole(from.0, from.1), Point.whole(to.0, to.1))
+  :line(line else panic("a ruling's ends are a square apart"))
 }
 
 fn Challenge.read_given(edit self, edit statement: Statement) {

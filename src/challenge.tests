@@ -30,6 +30,13 @@ test "the given figure is available" {
   )
 }
 
+test "the paper's printed lines are given only if it's ruled" {
+  expect parse("grid 2 1\ngoal point (1/2, 0)").paper.given.is_empty()
+  ruled = parse("grid 2 1 ruled\ngoal point (1/2, 0)")
+  given = ruled.paper.given.map(item => "{ruled.names.describe(item)}: {item.exact_text()}")
+  expect given.join(", ") == "x0: x = 0, x1: x = 1, x2: x = 2, y0: y = 0, y1: y = 1"
+}
+
 test "a challenge that makes no sense says why" {
   expect complaint("# nothing") == "0: the challenge is empty"
   expect complaint(figure) == "0: the challenge has no goal"

@@ -84,6 +84,10 @@ pub fn Point.of(x: Integer, y: Integer, w: Integer) -> Point? {
   if w.is_zero() { none } else { reduced_point(x, y, w) }
 }
 
+pub fn Point.whole(x: Int, y: Int) -> Point {
+  Point { x: Integer.from_int(x), y: Integer.from_int(y), w: Integer.from_int(1) }
+}
+
 pub fn Point.at(x: Fraction, y: Fraction) -> Point {
   claim result.x.value() * x.bottom.value() == x.top.value() * result.w.value()
   claim result.y.value() * y.bottom.value() == y.top.value() * result.w.value()
