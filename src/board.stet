@@ -220,13 +220,19 @@ fn truncate(edit set: Set<Triple>, size: Size) {
   while set.size > size { set.swap_remove(set.key_at(set.size - 1)) }
 }
 
-// Returns two points on each line that was drawn after `start`. They're the first two that were
-// known, so they were known before the line was drawn.
+// Returns two points on each line that was drawn after `start`.
 pub fn Board.lines_since(self, start: Snapshot) -> List<(Point, Point)> {
-  List.filled_by(@lines.size - start.lines, at => {
-    line = @lines.key_at(start.lines + at)
-    [p, q, ..] = @points.keys().filter(point => line.touches(point))
-      else panic("a line joins two known points")
-    (p.to_point(), q.to_point())
-  })
+  List.filled_by(@lines.size - start.lines, at => @first_points_on(@lines.key_at(start.lines + at)))
+}
+
+// These are the first two to have been known, so they were known before the line was drawn.
+fn Board.first_points_on(self, line: Triple) -> (Point, Point) {
+  var first: Point? = none
+  for point in @points {
+    if not line.touches(point) { continue }
+    if first is some(earlier) { return (earlier, point.to_point()) }
+    first = point.to_point()
+  }
+
+  panic("a line joins two known points")
 }
