@@ -1,0 +1,55 @@
+#!/bin/sh
+# Runs the largest grid, a long file and very long fractions through the built program.
+set -eu
+
+# Runs the program, and checks its exit code and that its output has some text.
+expect() {
+  expected_code=$1
+  text=$2
+  shift 2
+  code=0
+  "$PROGRAM" "$@" > out || code=$?
+  if [ "$code" != "$expected_code" ] || ! grep -qF -- "$text" out; then
+    echo "$*: expected exit code $expected_code and '$text', but got $code: $(head -c 500 out)"
+    exit 1
+  fi
+}
+
+# A solution of some 60 lines on the largest grid passes the check.
+printf 'grid 60 60\ngoal divide (0, 0) (60, 59) into 61\n' > many
+expect 0 'Shortest, with 61 lines' solve many
+mv out solution
+expect 0 'Goal reached with 61 lines.' check many solution
+expect 0 'No shorter one was found' shorten many solution
+
+# A search that can't finish stops by itself, and says so.
+printf 'grid 60 60 ruled\ngoal divide (0, 0) (60, 59) into 1000\n' > most
+expect 1 'No way to the goal was found, but one may exist' hint most
+
+# 100,000 steps that lead nowhere are removed.
+printf 'grid 60 60\ngoal line (0, 0) (60, 59)\n' > diagonal
+awk 'BEGIN {
+  for (i = 0; i < 100000; i++)
+    printf "l%d = line (%d, 0) (%d, %d)\n", i, i % 61, int(i / 61) % 60, 1 + int(i / 3660)
+  print "last = line (0, 0) (60, 59)"
+}' > long
+expect 0 'Goal reached with 1 line, after removing 100,000 steps' check diagonal long
+expect 0 'Shortest, with 1 line' shorten diagonal long
+
+# Each round takes (x, 1) up to (x/2, 2) and back down to (x/4, 1), by lines to (0, 3) and (0, 0).
+# After 200 rounds, x is 1/2^400.
+awk 'BEGIN {
+  print "P0 = cross x1 y1"
+  for (i = 0; i < 200; i++) {
+    printf "a%d = line P%d (0, 3)\nQ%d = cross a%d y2\n", i, i, i, i
+    printf "b%d = line Q%d (0, 0)\nP%d = cross b%d y1\n", i, i, i + 1, i
+  }
+}' > deep
+# This is 2^400 without its last digit, which is 6.
+power=258224987808690858965591917200301187432970579282922351283065
+power=${power}935654064762201684119462964535328013783143590317197274749337
+printf 'grid 1 3 ruled\ngoal point (1/%s6, 1)\n' "$power" > exact
+printf 'grid 1 3 ruled\ngoal point (1/%s7, 1)\n' "$power" > near
+expect 0 'Goal reached with 400 lines' check exact deep
+expect 1 'Goal not reached' check near deep
+expect 0 'but a shorter one may exist' shorten exact deep
