@@ -16,3 +16,20 @@
 4. Removing the steps that contributed nothing never breaks a construction.
 5. A hint or a solution obeys the same rules as a student, and leads to the goal.
 6. A construction is called shortest only when all shorter ones have been ruled out.
+
+## Other rules that a user would notice
+- A grid has 1 to 60 squares each way, and `divide` takes 2 to 1,000 parts.
+- Given points and goal points have to be on the paper. A given line passes through two grid points
+  or given points, and runs across the whole sheet, so a given segment never needs extending.
+- Numbers are whole or fractions, of any length. A decimal such as 0.333 is refused.
+- A name begins with an ASCII letter, may go on with letters, digits, `_` and `'`, and is defined once.
+- A goal point counts only once it's marked. Lines that merely cross there aren't enough.
+- Replay stops at the first illegal step, and the attempt fails even if the goal had been reached.
+- Making a point or a line again is legal, and is removed as "nothing new".
+- Steps are removed only from an attempt that reaches the goal. Trimming follows the lines that the
+  student named for each crossing. Finding another route is `shorten`'s job.
+- A hint treats the lines that the student has drawn as free, so it may not lead to a construction
+  that's shortest from a blank sheet.
+- The search holds at most 5 million points and lines, whose numbers in lowest terms are at most
+  2^62. Beyond either, it says so and rules out nothing further. `check` has neither limit.
+- The same files and effort give the same answer on every machine.
