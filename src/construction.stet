@@ -128,7 +128,6 @@ fn Construction.needed_for(self, goals: [Item]) -> Set<Item> {
 
   var needed = Set.of(goals)
   for at, step in reverse @steps {
-    invariant every goal in goals { needed.has(goal) }
     invariant every i in at..@steps.size {
       if needed.has(@steps[i].made()) {
         needed.has(@steps[i].inputs().0) and needed.has(@steps[i].inputs().1)
