@@ -3,6 +3,7 @@
 // Points and lines are each three whole numbers in lowest terms, so that every one has a single
 // form, and `==` and Sets can tell them apart.
 import big { Integer }
+import ./factors { greatest_common_factor }
 
 pub data Fraction { top: Integer, bottom: Integer } where not bottom.is_zero()
 
@@ -51,8 +52,8 @@ fn common_factor(first: Integer, second: Integer, third: Integer) -> Integer {
   claim result.value() * first.value() >= 0
 
   is_negative = if first.is_zero() { second.negative } else { first.negative }
-  size = first.magnitude.gcd(second.magnitude).gcd(third.magnitude)
-  Integer.from_sign_and_magnitude(is_negative, size)
+  size = greatest_common_factor(greatest_common_factor(first, second), third)
+  Integer.from_sign_and_magnitude(is_negative, size.magnitude)
 }
 
 fn reduced_point(x: Integer, y: Integer, w: Integer) -> Point {
@@ -161,7 +162,7 @@ pub fn Line.perpendicular_through(self, point: Point) -> Line {
 }
 
 fn fraction_text(top: Integer, bottom: Integer) -> Text {
-  factor = top.magnitude.gcd(bottom.magnitude).to_integer()
+  factor = greatest_common_factor(top, bottom)
   (above, below) = (divide_exactly(top, factor), divide_exactly(bottom, factor))
   if below.to_int() == 1 { "{above}" } else { "{above}/{below}" }
 }
