@@ -50,6 +50,10 @@ pub type Construction { pub readonly paper: Paper, pub readonly steps: List<Step
   claim every item: Item {
     @made.has(item) == any step in @steps { step.made() == item }
   }
+  // Nothing that has been made is lost.
+  claim every method {
+    (old @steps).is_prefix_of(@steps) and identical(@paper, old @paper)
+  }
 
 pub fn Construction.new(take paper: Paper) -> Construction {
   Construction { paper, steps: [], made: Set() }
@@ -92,9 +96,20 @@ pub fn Construction.draw(edit self, p: Point, q: Point) -> Line {
     @has(:line(result)) and lies_on(p, result) and lies_on(q, result)
   }
 
+  // An exact hit always counts, however the goal was written.
+  claim every goal: Line {
+    if succeeds and lies_on(p, goal) and lies_on(q, goal) { @has(:line(goal)) }
+  }
+
   if not @has(:point(p)) { fail Refusal.unavailable(:point(p)) }
   if not @has(:point(q)) { fail Refusal.unavailable(:point(q)) }
   line = geometry.line_through(p, q) else fail Refusal.same_point
+  prove every goal: Line {
+    if lies_on(p, goal) and lies_on(q, goal) { goal == line }
+  } by {
+    geometry.one_line_through_two_points(p, q, goal, line)
+  }
+
   @add(:draw(line, p, q))
   line
 }
@@ -110,10 +125,28 @@ pub fn Construction.mark(edit self, l: Line, m: Line) -> Point {
     @has(:point(result)) and lies_on(result, l) and lies_on(result, m)
   }
 
+  // An exact hit always counts, however the goal was written.
+  claim every goal: Point {
+    if (old self).has(:line(l))
+        and (old self).has(:line(m))
+        and not are_parallel(l, m)
+        and lies_on(goal, l)
+        and lies_on(goal, m)
+        and @paper.covers(goal) {
+      succeeds and @has(:point(goal))
+    }
+  }
+
   if not @has(:line(l)) { fail Refusal.unavailable(:line(l)) }
   if not @has(:line(m)) { fail Refusal.unavailable(:line(m)) }
   if l == m { fail Refusal.same_line }
   point = geometry.crossing(l, m) else fail Refusal.parallel
+  prove every goal: Point {
+    if lies_on(goal, l) and lies_on(goal, m) { goal == point }
+  } by {
+    geometry.one_point_on_two_lines(l, m, goal, point)
+  }
+
   if not @paper.covers(point) { fail Refusal.off_paper(point) }
   @add(:mark(point, l, m))
   point

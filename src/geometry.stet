@@ -3,17 +3,21 @@
 // Points and lines are each three whole numbers in lowest terms, so that every one has a single
 // form, and `==` and Sets can tell them apart.
 import big { Integer }
-import ./factors { greatest_common_factor }
+import ./factors { gcd3, greatest_common_factor }
+
+part proofs/geometry
 
 pub data Fraction { top: Integer, bottom: Integer } where not bottom.is_zero()
 
 // The point (x/w, y/w).
 pub type Point { pub readonly x: Integer, pub readonly y: Integer, pub readonly w: Integer }
   claim @w.value() > 0
+  claim gcd3(@w.value(), @x.value(), @y.value()) == 1
 
 // The points (x, y) for which ax + by + c = 0.
 pub type Line { pub readonly a: Integer, pub readonly b: Integer, pub readonly c: Integer }
-  claim @a.value() != 0 or @b.value() != 0
+  claim @a.value() > 0 or (@a.value() == 0 and @b.value() > 0)
+  claim gcd3(@a.value(), @b.value(), @c.value()) == 1
 
 pub spec fn lies_on(point: Point, line: Line) -> Bool {
   line.a.value() * point.x.value()
@@ -47,13 +51,17 @@ fn divide_exactly(number: Integer, divisor: Integer) -> Integer {
   division.quotient
 }
 
-// Returns the greatest common factor, with the sign of the first number that isn't 0.
-fn common_factor(first: Integer, second: Integer, third: Integer) -> Integer {
-  claim result.value() * first.value() >= 0
+// Divides three numbers by their greatest common factor, so that the first that isn't 0 is
+// positive.
+fn lowest_terms(a: Integer, b: Integer, c: Integer) -> (Integer, Integer, Integer) {
+  claim gcd3(result.0.value(), result.1.value(), result.2.value()) == 1
 
-  is_negative = if first.is_zero() { second.negative } else { first.negative }
-  size = greatest_common_factor(greatest_common_factor(first, second), third)
-  Integer.from_sign_and_magnitude(is_negative, size.magnitude)
+  size = greatest_common_factor(greatest_common_factor(a, b), c)
+  is_negative = if a.is_zero() { b.negative } else { a.negative }
+  factor = Integer.from_sign_and_magnitude(is_negative, size.magnitude)
+  lowest = (divide_exactly(a, factor), divide_exactly(b, factor), divide_exactly(c, factor))
+  proof factors.gcd3_scales(lowest.0.value(), lowest.1.value(), lowest.2.value(), factor.value())
+  lowest
 }
 
 fn reduced_point(x: Integer, y: Integer, w: Integer) -> Point {
@@ -61,8 +69,8 @@ fn reduced_point(x: Integer, y: Integer, w: Integer) -> Point {
   claim result.x.value() * w.value() == x.value() * result.w.value()
   claim result.y.value() * w.value() == y.value() * result.w.value()
 
-  factor = common_factor(w, x, y)
-  Point { x: divide_exactly(x, factor), y: divide_exactly(y, factor), w: divide_exactly(w, factor) }
+  (low_w, low_x, low_y) = lowest_terms(w, x, y)
+  Point { x: low_x, y: low_y, w: low_w }
 }
 
 fn reduced_line(a: Integer, b: Integer, c: Integer) -> Line {
@@ -76,16 +84,24 @@ fn reduced_line(a: Integer, b: Integer, c: Integer) -> Line {
 
   claim result.a.value() * b.value() == a.value() * result.b.value()
 
-  factor = common_factor(a, b, c)
-  Line { a: divide_exactly(a, factor), b: divide_exactly(b, factor), c: divide_exactly(c, factor) }
+  (low_a, low_b, low_c) = lowest_terms(a, b, c)
+  Line { a: low_a, b: low_b, c: low_c }
 }
 
 // Returns the point (x/w, y/w), or none if w is 0.
 pub fn Point.of(x: Integer, y: Integer, w: Integer) -> Point? {
+  claim (result is none) == (w.value() == 0)
+  claim if result is some(point) {
+    point.x.value() * w.value() == x.value() * point.w.value()
+      and point.y.value() * w.value() == y.value() * point.w.value()
+  }
+
   if w.is_zero() { none } else { reduced_point(x, y, w) }
 }
 
 pub fn Point.whole(x: Int, y: Int) -> Point {
+  claim result.x.value() == x and result.y.value() == y and result.w.value() == 1
+
   Point { x: Integer.from_int(x), y: Integer.from_int(y), w: Integer.from_int(1) }
 }
 

@@ -84,6 +84,15 @@ test "check refuses a near miss, and a crossing that isn't marked" with scenario
   })
 }
 
+test "an exact hit counts, however long the fractions that it's written in" with scenarios {
+  with_tool(() => {
+    zeros = "0".repeat(each(0, 18, 19, 40))
+    write_file("scaled", "grid 2 1\ngoal point (2{zeros}/3{zeros}, 7{zeros}/21{zeros})")
+    steps = "l = line (0, -0) (6{zeros}/3{zeros}, 1)\nm = line (0, 1) (1, 0)\nP = cross l m"
+    expect run_command("check scaled -", input: steps).exit_code == 0
+  })
+}
+
 table Foul  | steps: Str                               | reason: Str {
   guess     | "l = line (1/3, 4/3) A"                  | "(1/3, 4/3) isn't a grid point, a given point or one that has been marked"
   one_point | "l = line A (0, 1)"                      | "a line needs two different points"

@@ -47,3 +47,12 @@ pub fn Paper.has(self, item: Item) -> Bool {
 
   @given.has(item) or (item is :point(point) and point.w.to_int() == 1 and @covers(point))
 }
+
+// A grid point is known from the start, however its coordinates were written or worked out.
+pub proof fn has_every_grid_point(paper: Paper, point: Point, x: Int, y: Int) {
+  require 0 <= x <= paper.width, point.x.value() == x * point.w.value()
+  require 0 <= y <= paper.height, point.y.value() == y * point.w.value()
+  claim paper.has(:point(point))
+
+  geometry.whole_point_has_no_fraction(point, x, y)
+}

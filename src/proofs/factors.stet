@@ -63,3 +63,44 @@ pub proof fn std_agrees(a: Int, b: Int) {
   divides_gcd(a.gcd(b), a, b)
   divide_each_other(a.gcd(b), gcd(a, b))
 }
+
+proof fn gcd_scales(a: Int, b: Int, k: Int) {
+  decreases b.abs()
+  claim gcd(k * a, k * b) == k.abs() * gcd(a, b)
+
+  if b != 0 {
+    gcd_scales(b, a % b, k)
+    euclid_step(k * a, k * b, a / b)
+  }
+}
+
+pub proof fn gcd3_scales(a: Int, b: Int, c: Int, k: Int) {
+  claim gcd3(k * a, k * b, k * c) == k.abs() * gcd3(a, b, c)
+
+  gcd_scales(a, b, k)
+  gcd_scales(gcd(a, b), if k < 0 { -c } else { c }, k.abs())
+  gcd_ignores_sign(gcd(a, b), c)
+}
+
+// Two triples in lowest terms that are positive multiples of each other are the same.
+pub proof fn lowest_terms_agree(a: Int, b: Int, c: Int, k: Int, d: Int, e: Int, f: Int, m: Int) {
+  require gcd3(a, b, c) == 1, gcd3(d, e, f) == 1, k > 0, m > 0
+  require k * a == m * d, k * b == m * e, k * c == m * f
+  claim a == d and b == e and c == f
+
+  gcd3_scales(a, b, c, k)
+  gcd3_scales(d, e, f, m)
+  prove k == m
+}
+
+proof fn gcd_ignores_sign(a: Int, b: Int) {
+  claim gcd(a, -b) == gcd(a, b)
+
+  euclid_step(a, b, 0)
+  euclid_step(a, -b, 0)
+  gcd_divides(a, b)
+  gcd_divides(a, -b)
+  divides_gcd(gcd(a, b), a, -b)
+  divides_gcd(gcd(a, -b), a, b)
+  divide_each_other(gcd(a, b), gcd(a, -b))
+}
