@@ -56,6 +56,8 @@ pub type Construction { pub readonly paper: Paper, pub readonly steps: List<Step
   }
 
 pub fn Construction.new(take paper: Paper) -> Construction {
+  claim result.steps.is_empty() and identical(result.paper, old paper)
+
   Construction { paper, steps: [], made: Set() }
 }
 
@@ -76,7 +78,11 @@ pub fn Construction.reaches(self, goals: [Item]) -> Bool {
 pub fn Construction.items(self) -> List<Item> { @paper.given.keys() + @made.keys() }
 
 // This is the length by which constructions are compared.
-pub fn Construction.line_count(self) -> Size { @steps.count(step => step is :draw(_, _, _)) }
+pub fn Construction.line_count(self) -> Size {
+  claim result == @steps.count(step => step.made() is :line(_))
+
+  @steps.count(step => step is :draw(_, _, _))
+}
 
 fn Construction.add(edit self, take step: Step) {
   proved require is_legal(step, @paper, @steps)

@@ -20,9 +20,32 @@ pub fn Answer.construction(self) -> read Construction? {
   }
 }
 
+// The answer says no more about finishing `start` than these findings do. They count further lines,
+// and an answer counts the lines of `start` too.
+spec fn follows_from(answer: Answer, start: Construction, findings: Findings) -> Bool {
+  fewest = start.line_count() + findings.at_least
+  match answer {
+    :shortest(work) => work.line_count() <= fewest
+    :perhaps_shortest(work, doubt) => doubt.at_least == fewest and fewest < work.line_count()
+    :impossible => findings.outcome is :impossible
+    :unknown(doubt) => doubt.at_least == fewest
+  }
+}
+
+// The answer rests on a search from this very start, for all of these goals.
+// - That a search's findings are true is only tested.
+pub spec fn is_justified(answer: Answer, start: Construction, goals: [Item]) -> Bool {
+  (if answer.construction() is some(work) { completes(work, start, goals) }) and any effort: Int {
+    any max_lines: Int? {
+      search.search(start, goals, effort, max_lines) returns _
+        and follows_from(answer, start, search.search(start, goals, effort, max_lines))
+    }
+  }
+}
+
 // Extends `start` to the goals with as few lines as can be found. Counts include its own lines.
 pub fn solve(start: Construction, goals: [Item], effort: Int) -> Answer {
-  claim if result.construction() is some(work) { completes(work, start, goals) }
+  claim is_justified(result, start, goals)
 
   improve(start, goals, none, effort)
 }
@@ -34,14 +57,18 @@ pub fn shorten(known: Construction, goals: [Item], effort: Int) -> Answer {
   claim result.construction() is some(work)
     and work.reaches(goals)
     and identical(work.paper, known.paper)
+    and work.line_count() <= known.line_count()
+  claim is_justified(result, Construction(known.paper), goals)
 
   improve(Construction(known.paper), goals, known, effort)
 }
 
 fn improve(start: Construction, goals: [Item], known: Construction?, effort: Int) -> Answer {
   proved require if known is some(work) { completes(work, start, goals) }
-  claim if result.construction() is some(work) { completes(work, start, goals) }
-  claim if known is not none { result.construction() is not none }
+  claim is_justified(result, start, goals)
+  claim if known is some(work) {
+    result.construction() is some(best) and best.line_count() <= work.line_count()
+  }
 
   // Goals that are too hard together are often easy one by one, which gives a length to beat.
   var best = known, effort_left = effort
