@@ -3,8 +3,8 @@ import unicode
 import ./attempt { Attempt, Entry }
 import ./board { Stop }
 import ./challenge { Challenge }
-import ./construction { Construction }
-import ./solver { Answer, Doubt }
+import ./construction { Construction, Step }
+import ./solver { Answer, Doubt, is_justified }
 import ./transcript
 
 pub data Report { text: Text, is_success: Bool }
@@ -40,12 +40,43 @@ pub fn check(challenge: Challenge, attempt: Attempt) -> Report {
 
 // The text is a file of steps, with the verdict in comments.
 pub fn solve(challenge: Challenge, effort: Int) -> Report {
+  // What's printed is a justified answer's verdict, and its steps.
+  claim any answer: Answer {
+    is_justified(answer, Construction(challenge.paper), challenge.goals)
+      and if answer.construction() is some(work) {
+        result.is_success
+          and result.text == verdict(answer) + transcript.write(work.steps, challenge.names)
+      } else {
+        not result.is_success and result.text == verdict(answer)
+      }
+  }
+
   answer = solver.solve(Construction(challenge.paper), challenge.goals, effort)
   work = answer.construction() else return Report { text: verdict(answer), is_success: false }
   Report { text: verdict(answer) + transcript.write(work.steps, challenge.names), is_success: true }
 }
 
 pub fn shorten(challenge: Challenge, attempt: Attempt, effort: Int) -> Report {
+  claim result.is_success == attempt.construction.reaches(challenge.goals)
+
+  // What's printed is a justified answer's verdict, and steps of just that answer's length.
+  claim if result.is_success {
+    spec kept = attempt.construction.trimmed(challenge.goals)
+    any answer: Answer {
+      is_justified(answer, Construction(kept.paper), challenge.goals)
+        and answer.construction() is some(best)
+        and best.line_count() <= kept.line_count()
+        and result.text
+          == comparison(kept, best)
+            + verdict(answer)
+            + if best.line_count() < kept.line_count() {
+              transcript.write(best.steps, challenge.names)
+            } else {
+              in_students_names(kept, challenge, attempt)
+            }
+    }
+  }
+
   if not attempt.construction.reaches(challenge.goals) {
     return Report { text: missing_goals(challenge, attempt), is_success: false }
   }
@@ -53,21 +84,39 @@ pub fn shorten(challenge: Challenge, attempt: Attempt, effort: Int) -> Report {
   kept = attempt.construction.trimmed(challenge.goals)
   answer = solver.shorten(kept, challenge.goals, effort)
   best = answer.construction() else panic("the student's construction is one answer")
-  (comparison, steps) = if best.line_count() < kept.line_count() {
-    ("A shorter one was found.", transcript.write(best.steps, challenge.names))
+  steps = if best.line_count() < kept.line_count() {
+    transcript.write(best.steps, challenge.names)
   } else {
-    ("No shorter one was found.", in_students_names(kept, challenge, attempt))
+    in_students_names(kept, challenge, attempt)
   }
 
-  Report {
-    text: "# Your construction needs {lines(kept.line_count())}. {comparison}\n{verdict(answer)}{steps}",
-    is_success: true,
-  }
+  Report { text: comparison(kept, best) + verdict(answer) + steps, is_success: true }
+}
+
+fn comparison(kept: Construction, best: Construction) -> Text {
+  finding = if best.line_count() < kept.line_count() { "A shorter" } else { "No shorter" }
+  "# Your construction needs {lines(kept.line_count())}. {finding} one was found.\n"
 }
 
 // Gives away the next line of the best way to finish, and any crossings to mark before it. The text
 // can be added to the student's file.
 pub fn hint(challenge: Challenge, attempt: Attempt, effort: Int) -> Report {
+  // What's printed is about a justified answer that goes on from the student's own steps.
+  spec drawn = attempt.construction.line_count()
+  claim if not attempt.construction.reaches(challenge.goals) {
+    any answer: Answer {
+      is_justified(answer, attempt.construction, challenge.goals)
+        and if answer.construction() is some(work) {
+          result.is_success
+            and result.text
+              == outlook(answer, work.line_count() - drawn)
+                + transcript.write(next_steps(attempt.construction, work), attempt.names)
+        } else {
+          not result.is_success and result.text == verdict(answer, drawn)
+        }
+    }
+  }
+
   start = attempt.construction
   if start.reaches(challenge.goals) {
     return Report { text: "# The goal has been reached.\n", is_success: true }
@@ -77,27 +126,38 @@ pub fn hint(challenge: Challenge, attempt: Attempt, effort: Int) -> Report {
   work = answer.construction()
     else return Report { text: verdict(answer, start.line_count()), is_success: false }
 
+  steps = transcript.write(next_steps(start, work), attempt.names)
+  Report { text: outlook(answer, work.line_count() - start.line_count()) + steps, is_success: true }
+}
+
+// Returns the steps of `work` that follow those of `start`, as far as the first line.
+fn next_steps(start: Construction, work: Construction) -> [Step] {
+  require start.steps.size <= work.steps.size
+  claim result.is_prefix_of(work.steps[start.steps.size..])
+  claim result.is_empty() == (work.steps.size == start.steps.size)
+
   rest = work.steps[start.steps.size..]
-  next = if rest.find_where(step => step is :draw(_, _, _)) is some(at) {
-    rest[..at + 1]
-  } else {
-    rest
-  }
+  if rest.find_where(step => step is :draw(_, _, _)) is some(at) { rest[..at + 1] } else { rest }
+}
 
-  more = work.line_count() - start.line_count()
-  outlook = if more == 0 {
-    "No more lines are needed"
+// `more` is the number of lines that the answer has yet to draw.
+fn outlook(answer: Answer, more: Int) -> Text {
+  claim result.ends_with("and no fewer. Next:\n") == (answer is :shortest(_) and more != 0)
+
+  if more == 0 {
+    "# No more lines are needed. Next:\n"
   } else if answer is :shortest(_) {
-    "You can finish with {more_lines(more)}, and no fewer"
+    "# You can finish with {more_lines(more)}, and no fewer. Next:\n"
   } else {
-    "You can finish with {more_lines(more)}, or perhaps fewer"
+    "# You can finish with {more_lines(more)}, or perhaps fewer. Next:\n"
   }
-
-  Report { text: "# {outlook}. Next:\n{transcript.write(next, attempt.names)}", is_success: true }
 }
 
 // `drawn` is the number of lines that the search had to start from.
 fn verdict(answer: Answer, drawn: Int = 0) -> Text {
+  claim result.starts_with("# Shortest") == (answer is :shortest(_))
+  claim result.starts_with("# The goal can't be reached") == (answer is :impossible)
+
   match answer {
     :shortest(work) => "# Shortest, with {lines(work.line_count())}: every shorter construction has been ruled out.\n"
     :perhaps_shortest(work, doubt) => "# The best found has {lines(work.line_count())}, but a shorter one may exist.\n{explain(doubt, drawn)}"

@@ -70,6 +70,11 @@ fn run(command: Command) -> Report {
 }
 
 fn main() -> u8 {
+  // Unless output was lost, a command's report is all that's printed, and it sets the exit code.
+  claim every run(_) returned report {
+    result == 3 or (io.printed() == report.text and result == if report.is_success { 0 } else { 1 })
+  }
+
   command = cli.read<Command>("ruler") catch e { return cli.report(e) }
   report = run(command) catch e {
     match e {
