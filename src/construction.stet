@@ -158,6 +158,10 @@ pub fn Construction.mark(edit self, l: Line, m: Line) -> Point {
   point
 }
 
+spec fn is_input(item: Item, step: Step) -> Bool {
+  step.inputs().0 == item or step.inputs().1 == item
+}
+
 // Returns the goals, and all that went into the steps that made them.
 fn Construction.needed_for(self, goals: [Item]) -> Set<Item> {
   claim every goal in goals { result.has(goal) }
@@ -165,11 +169,23 @@ fn Construction.needed_for(self, goals: [Item]) -> Set<Item> {
     if result.has(step.made()) { result.has(step.inputs().0) and result.has(step.inputs().1) }
   }
 
+  claim every item: Item {
+    if result.has(item) {
+      goals.has(item) or any step in @steps { result.has(step.made()) and is_input(item, step) }
+    }
+  }
+
   var needed = Set.of(goals)
   for at, step in reverse @steps {
     invariant every i in at..@steps.size {
       if needed.has(@steps[i].made()) {
         needed.has(@steps[i].inputs().0) and needed.has(@steps[i].inputs().1)
+      }
+    }
+
+    invariant every item: Item {
+      if needed.has(item) {
+        goals.has(item) or any user in @steps { needed.has(user.made()) and is_input(item, user) }
       }
     }
 
@@ -196,11 +212,20 @@ pub fn Construction.trimmed(self, goals: [Item]) -> Construction {
     if @has(goal) { result.has(goal) }
   }
 
+  // Each step that's kept makes a goal, or something that another such step uses.
+  claim every step in result.steps {
+    goals.has(step.made()) or any user in result.steps { is_input(step.made(), user) }
+  }
+
   needed = @needed_for(goals)
   var kept = Construction(@paper)
   for at, step in @steps {
     invariant identical(kept.paper, @paper)
-    invariant every each in kept.steps { @steps.has(each) }
+    invariant every each in kept.steps { @steps[..at].has(each) and needed.has(each.made()) }
+    invariant every i in 0..at {
+      if needed.has(@steps[i].made()) { kept.steps.has(@steps[i]) }
+    }
+
     invariant every i in 0..at {
       if needed.has(@steps[i].made()) { is_available(@steps[i].made(), @paper, kept.steps) }
     }
@@ -212,6 +237,8 @@ pub fn Construction.trimmed(self, goals: [Item]) -> Construction {
     prove is_available(step.inputs().0, @paper, kept.steps)
     prove is_available(step.inputs().1, @paper, kept.steps)
     proof stays_legal(step, @paper, @steps[..at], kept.steps)
+    prove not is_available(step.made(), @paper, @steps[..at])
+    prove not is_available(step.made(), @paper, kept.steps)
     kept.add(step)
   }
 
