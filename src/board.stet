@@ -1,7 +1,7 @@
 // The paper as the search sees it: lines can be taken back, and every crossing counts as marked.
 import ./construction { Construction }
 import ./geometry { Point }
-import ./paper { Item }
+import ./paper { Item, Squares }
 import ./triple { Triple }
 
 // Why a search ended without an answer.
@@ -15,8 +15,8 @@ type Target { point: Triple, lacking: Int }
 
 // The Sets only grow at the end, so a position in one stays valid until the board is rewound.
 pub type Board {
-  width: Int,
-  height: Int,
+  width: Squares,
+  height: Squares,
   targets: List<Target> = [],
   goal_lines: List<Triple> = [],
   points: Set<Triple> = Set(),
@@ -39,6 +39,10 @@ pub type Board {
   // that.
   pub readonly has_gaps: Bool = false,
 }
+  // A gap is never forgotten, even when the line that led to it is taken back.
+  claim every method {
+    if old @has_gaps { @has_gaps }
+  }
 
 // The sizes of a board's parts.
 pub type Snapshot {
@@ -51,9 +55,38 @@ pub type Snapshot {
   aimed: Size,
 }
 
+// Nothing has been taken off the `earlier` board, or forgotten.
+spec fn Board.extends(self, earlier: Board) -> Bool {
+  @width == earlier.width
+    and @height == earlier.height
+    and (every point in earlier.points { @points.has(point) })
+    and (every line in earlier.lines { @lines.has(line) })
+    and (@has_gaps or not earlier.has_gaps)
+}
+
+spec fn Board.holds(self, item: Item) -> Bool {
+  Triple.of(item) is some(triple)
+    and if item is :line(_) { @lines.has(triple) } else { @points.has(triple) }
+}
+
+spec fn Board.holds_crossing(self, l: Triple, m: Triple) -> Bool {
+  l.cross(m) is some(point) and (@points.has(point) or not point.is_within(@width, @height))
+}
+
+spec fn Board.holds_join(self, p: Triple, q: Triple) -> Bool {
+  p.cross(q) is some(line) and @joins.has(line)
+}
+
+spec fn Board.holds_sighting(self, point: Triple, target: Target) -> Bool {
+  target.lacking <= 0 or (point.cross(target.point) is some(line) and @sightings.has(line))
+}
+
 // One unit of effort is about one operation on a point and a line.
 pub fn Board.new(start: Construction, goals: [Item], effort: Int) -> Board {
   require goals.all(goal => goal is not :point(point) or start.paper.covers(point))
+  claim if succeeds and not result.has_gaps {
+    every item in start.items() { result.holds(item) }
+  }
 
   var board = Board { width: start.paper.width, height: start.paper.height, effort_left: effort }
   for goal in Set.of(goals) {
@@ -67,16 +100,33 @@ pub fn Board.new(start: Construction, goals: [Item], effort: Int) -> Board {
 
   // Lines come first, so that a target which they already meet is never sighted from itself.
   var points = List<Triple>()
-  for item in start.items() {
+  for at, item in start.items() {
+    invariant board.has_gaps or every done in start.items()[..at] {
+      Triple.of(done) is some(triple)
+        and if done is :line(_) { board.lines.has(triple) } else { points.has(triple) }
+    }
+
     triple = board.noting_gap(Triple.of(item)) else continue
     if item is :line(_) { board.draw(triple) } else { points.push(triple) }
   }
 
-  for y in 0..=board.height {
-    for x in 0..=board.width { board.add_point(Triple.grid_point(x, y)) }
+  spec with_lines = board
+  for y in 0..board.height + 1 {
+    invariant board.extends(with_lines)
+
+    for x in 0..board.width + 1 {
+      invariant board.extends(with_lines)
+
+      board.add_point(Triple.grid_point(x, y))
+    }
   }
 
-  for point in points { board.add_point(point) }
+  for at, point in points {
+    invariant board.extends(with_lines) and every done in points[..at] { board.points.has(done) }
+
+    board.add_point(point)
+  }
+
   board.mark_crossings()
   board
 }
@@ -96,6 +146,8 @@ pub fn Board.is_drawn(self, line: Triple) -> Bool { @lines.has(line) }
 
 // The new line's crossings aren't points until `mark_crossings` is called.
 pub fn Board.draw(edit self, line: Triple) {
+  claim @extends(old self) and if succeeds { @lines.has(line) }
+
   @spend(1 + @targets.size)
   @lines.add(line)
   for edit target in @targets {
@@ -105,9 +157,26 @@ pub fn Board.draw(edit self, line: Triple) {
 
 // Brings `points` up to date. It's left until they're needed, since most lines lead nowhere.
 pub fn Board.mark_crossings(edit self) {
+  claim @extends(old self)
+  claim if succeeds and not @has_gaps {
+    every at in old @crossed..@lines.size {
+      every earlier in 0..at { @holds_crossing(@lines.key_at(at), @lines.key_at(earlier)) }
+    }
+  }
+
   for at in @crossed..@lines.size {
+    invariant @extends(old self) and identical(@lines, old @lines)
+    invariant @has_gaps or every j in old @crossed..at {
+      every i in 0..j { @holds_crossing(@lines.key_at(j), @lines.key_at(i)) }
+    }
+
     @spend(at)
+    spec before = self
     for earlier in 0..at {
+      invariant @extends(before) and identical(@lines, old @lines)
+      invariant @has_gaps
+        or every i in 0..earlier { @holds_crossing(@lines.key_at(at), @lines.key_at(i)) }
+
       point = @noting_gap(@lines.key_at(at).cross(@lines.key_at(earlier))) else continue
       if point.is_within(@width, @height) { @add_point(point) }
     }
@@ -117,6 +186,11 @@ pub fn Board.mark_crossings(edit self) {
 }
 
 fn Board.add_point(edit self, point: Triple) {
+  claim @extends(old self) and identical(@lines, old @lines) and @points.has(point)
+  claim if succeeds and not @has_gaps and not (old @points).has(point) {
+    every target in @targets { @holds_sighting(point, target) }
+  }
+
   position = @points.size
   if not @points.add(point) { return }
   @spend(1 + @targets.size + @goal_lines.size)
@@ -136,9 +210,25 @@ fn Board.sight(edit self, line: Triple, position: Size) {
 
 // Brings `joins` up to date. It's slow, so it's left until they're needed.
 pub fn Board.join_points(edit self) {
+  claim if succeeds and not @has_gaps {
+    every at in old @joined..@points.size {
+      every earlier in 0..at { @holds_join(@points.key_at(at), @points.key_at(earlier)) }
+    }
+  }
+
   for at in @joined..@points.size {
+    invariant @has_gaps or every j in old @joined..at {
+      every i in 0..j { @holds_join(@points.key_at(j), @points.key_at(i)) }
+    }
+
     @spend(at)
+    spec before = self
     for earlier in 0..at {
+      invariant (@has_gaps or not before.has_gaps)
+        and every line in before.joins { @joins.has(line) }
+      invariant @has_gaps
+        or every i in 0..earlier { @holds_join(@points.key_at(at), @points.key_at(i)) }
+
       line = @noting_gap(@points.key_at(at).cross(@points.key_at(earlier))) else continue
       @joins.add(line)
     }

@@ -56,6 +56,54 @@ test "nothing is ruled out if a number was too large to search" {
   expect findings.lines() == 2 and findings.at_least == 0
 }
 
+// The figure fits the search, and so does all that it meets until it tries ways with `lines` lines.
+fn expect_gap_at(lines: Int, text: Str) {
+  expect findings_for(text, max_lines: lines - 1) is Findings { outcome: :none_within_limit, .. }
+  findings = findings_for(text, max_lines: lines)
+  expect findings.outcome is :stopped(:numbers_too_large) and findings.at_least == lines
+}
+
+test "nothing more is ruled out once a line through two points is too large" {
+  text = """
+    grid 2 1
+    A = (1/1000003, 1/1000033)
+    B = (999999/1000037, 2/1000039)
+    goal line (1/2, 1/2) (2, 0)
+    """
+  expect_gap_at(2, text)
+
+  // A way with one more line is still found, but nothing shows that it's the shortest.
+  findings = findings_for(text)
+  expect findings.lines() == 3 and findings.at_least == 2
+}
+
+test "nothing more is ruled out once a crossing is too large" {
+  text = """
+    grid 1 1
+    A = (4000000000000000000/4600000000000000001, 3000000000000000001/4600000000000000001)
+    l = line (0, 0) A
+    goal line (1/2, 1/2) (1, 1/3)
+    """
+  expect_gap_at(2, text)
+}
+
+test "nothing more is ruled out once a line toward a goal is too large" {
+  expect_gap_at(4, "grid 2 1\ngoal point (1/2000000000000000003, 7/2000000000000000003)")
+}
+
+test "a way through a line that's too large isn't ruled out" {
+  // The goal is on the line AB, whose equation needs 80 bits.
+  (a, b) = (at(700_000_000_001, 3, 1_000_000_000_039), at(5, 900_000_000_007, 1_000_000_000_061))
+  goal = at(700_000_000_006, 900_000_000_010, 2_000_000_000_100)
+  given = joining(at(0, 0), goal)
+  paper = Paper { width: 1, height: 1, given: Set.of([Item.point(a), :point(b), :line(given)]) }
+  var by_hand = Construction(paper)
+  expect by_hand.mark(by_hand.draw(a, b), given) == goal
+
+  findings = search(Construction(paper), [:point(goal)], plenty, 1)
+  expect findings.outcome is :stopped(:numbers_too_large) and findings.at_least <= 1
+}
+
 // A plain model, written from the rules: it tries every line through every two known points.
 
 fn known_points(paper: Paper, lines: [Line]) -> List<Point> {
