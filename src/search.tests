@@ -1,6 +1,6 @@
-import random
 import ./challenge { Challenge }
 import ./helpers { at, joining }
+import ./model { Sample, can_reach, random_sample }
 import ./paper { Paper }
 
 const plenty = 100_000_000
@@ -104,85 +104,8 @@ test "a way through a line that's too large isn't ruled out" {
   expect findings.outcome is :stopped(:numbers_too_large) and findings.at_least <= 1
 }
 
-// A plain model, written from the rules: it tries every line through every two known points.
-
-fn known_points(paper: Paper, lines: [Line]) -> List<Point> {
-  var points = Set<Point>()
-  for x in 0..=paper.width {
-    for y in 0..=paper.height { points.add(at(x, y)) }
-  }
-
-  for item in paper.given {
-    if item is :point(point) { points.add(point) }
-  }
-
-  for i, l in lines {
-    for m in lines[..i] {
-      if geometry.crossing(l, m) is some(point) and paper.covers(point) { points.add(point) }
-    }
-  }
-
-  points.keys()
-}
-
-fn drawable(points: [Point], lines: [Line]) -> List<Line> {
-  var found = Set<Line>()
-  for i, p in points {
-    for q in points[..i] { found.add(joining(p, q)) }
-  }
-
-  found.keys().filter(line => not lines.has(line))
-}
-
-fn can_reach(paper: Paper, lines: List<Line>, goals: [Item], lines_left: Int) -> Bool {
-  points = known_points(paper, lines)
-  is_met = goals.all(goal => match goal {
-    :point(point) => points.has(point)
-    :line(line) => lines.has(line)
-  })
-
-  is_met
-    or (lines_left > 0
-      and drawable(points, lines)
-        .any(line => can_reach(paper, lines + [line], goals, lines_left - 1)))
-}
-
-// Draws random lines on a small sheet, and sets some of what they make as the goals. So the goals
-// can be reached, and often share lines.
-fn random_challenge(
-  seed: u64,
-  width: Int,
-  height: Int,
-  line_count: Int,
-) -> (Paper, List<Line>, List<Item>) {
-  var rng = random.new(seed), paper = Paper { width, height }, lines = List<Line>()
-  if rng.below(3) == 0 {
-    paper.given.add(:point(at(1 + rng.below(4), rng.below(6), 5)))
-  }
-
-  given_count = rng.below(3)
-  for _ in 0..given_count + line_count {
-    // Lines through the latest points come last, and make for deeper goals.
-    choices = drawable(known_points(paper, lines), lines)
-    lines.push(choices[max(rng.below(choices.size), rng.below(choices.size))])
-  }
-
-  given = copy lines[..given_count]
-  for line in given { paper.given.add(:line(line)) }
-  points = known_points(paper, lines)
-  goals = List.filled_by(1 + rng.below(3), _ => {
-    if rng.below(4) == 0 {
-      Item.line(lines[lines.size - 1 - rng.below(line_count)])
-    } else {
-      Item.point(points[points.size - 1 - rng.below(4)])
-    }
-  })
-
-  (paper, given, goals)
-}
-
 fn expect_as_model(seed: u64, width: Int, height: Int, line_count: Int) {
-  (paper, given, goals) = random_challenge(seed, width, height, line_count)
+  Sample { paper, given, goals, .. } = random_sample(seed, width, height, line_count)
   findings = search(Construction(paper), goals, plenty)
   fewest = findings.lines() else panic("the goals can be reached")
   expect fewest == findings.at_least and fewest <= line_count

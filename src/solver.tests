@@ -1,4 +1,6 @@
 import ./challenge
+import ./helpers { at }
+import ./model { fewest_lines, random_sample }
 
 fn answer_for(text: Str, effort: Int) -> Answer {
   task = challenge.parse(text)
@@ -39,4 +41,62 @@ test "at no effort is a longer construction called shortest" {
   }
 
   expect has_doubted
+}
+
+// Whatever the effort, an answer says nothing that's untrue of a challenge that takes `fewest`
+// lines.
+fn expect_true(answer: Answer, fewest: Int) {
+  match answer {
+    :shortest(work) => expect work.line_count() == fewest
+    :perhaps_shortest(work, doubt) => expect doubt.at_least <= fewest <= work.line_count()
+    :unknown(doubt) => expect doubt.at_least <= fewest
+    :impossible => panic("it isn't impossible")
+  }
+}
+
+test "beating a student doesn't make a construction the shortest" {
+  task = challenge.parse(pair)
+  fewest = answer_for(pair, 1_000_000).construction()?.line_count() else panic("it's found")
+  var known = one_by_one(Construction(task.paper), task.goals, 1_000_000) else panic("it's found")
+  _ = known.draw(at(1, 3, 5), at(2, 2))
+
+  var has_fallen_short = false, effort = 1
+  while effort < 1_000_000 {
+    answer = shorten(known, task.goals, effort)
+    expect_true(answer, fewest)
+    if answer.construction() is some(work) and fewest < work.line_count() < known.line_count() {
+      has_fallen_short = true
+    }
+
+    effort += 1 + effort / 8
+  }
+
+  expect has_fallen_short
+}
+
+const efforts = [0, 30, 100, 300, 1000, 3000, 10_000, 30_000]
+
+test "finishing a student's steps takes as many lines as in the plain model" {
+  set_time_limit(120s)
+  for seed in 0..150 {
+    sample = random_sample(u64(seed), 2, 1 + seed % 2, 6)
+    drawn = 3 + seed % 3
+    start = sample.begun(drawn)
+    fewest = drawn + fewest_lines(sample.paper, sample.given + sample.route[..drawn], sample.goals)
+    expect solve(start, sample.goals, 100_000_000) is :shortest(work)
+      and work.line_count() == fewest
+    for effort in efforts { expect_true(solve(start, sample.goals, effort), fewest) }
+  }
+}
+
+test "shortening a student's steps ends at as many lines as in the plain model" {
+  set_time_limit(120s)
+  for seed in 0..100 {
+    sample = random_sample(u64(seed), 2, 1, 4)
+    known = sample.finished()
+    fewest = fewest_lines(sample.paper, sample.given, sample.goals)
+    expect shorten(known, sample.goals, 100_000_000) is :shortest(work)
+      and work.line_count() == fewest
+    for effort in efforts { expect_true(shorten(known, sample.goals, effort), fewest) }
+  }
 }
