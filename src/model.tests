@@ -53,6 +53,18 @@ pub fn fewest_lines(paper: Paper, lines: List<Line>, goals: [Item]) -> Int {
   count
 }
 
+// Draws every line that can be drawn, round after round. Returns them all once a round adds none,
+// or none if there come to be more than `most`.
+pub fn every_line(paper: Paper, take lines: List<Line>, most: Int) -> List<Line>? {
+  while lines.size <= most {
+    more = drawable(known_points(paper, lines), lines)
+    if more.is_empty() { return lines }
+    lines.append(more)
+  }
+
+  none
+}
+
 // The `given` lines are on the paper, and those of `route` lead from there to the goals.
 pub data Sample { paper: Paper, given: List<Line>, route: List<Line>, goals: List<Item> }
 

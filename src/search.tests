@@ -1,6 +1,7 @@
+import random
 import ./challenge { Challenge }
 import ./helpers { at, joining }
-import ./model { Sample, can_reach, random_sample }
+import ./model { Sample, can_reach, every_line, fewest_lines, random_sample }
 import ./paper { Paper }
 
 const plenty = 100_000_000
@@ -117,4 +118,73 @@ test "the plain model finds nothing shorter" {
   for seed in 0..200 { expect_as_model(u64(seed), 2, 1, 5) }
   for seed in 0..100 { expect_as_model(u64(seed), 2, 2, 4) }
   for seed in 0..60 { expect_as_model(u64(seed), 3, 2, 3) }
+}
+
+// One square has six lines and five points, so most goals on it can't be reached.
+test "a goal can't be reached just when drawing every line doesn't make it" {
+  blank = Paper { width: 1, height: 1 }
+  lines = every_line(blank, [], 6) else panic("the lines run out")
+  wishes: List<Item> = [
+    :point(at(1, 1)),
+    :point(at(1, 1, 2)),
+    :point(at(1, 0, 2)),
+    :point(at(1, 1, 3)),
+    :line(joining(at(0, 0), at(1, 0))),
+    :line(joining(at(0, 1), at(1, 0))),
+    :line(joining(at(0, 0), at(2, 1))),
+    :line(joining(at(0, 2), at(1, 2))),
+  ]
+
+  for bits in 0..1 << 7 {
+    given = lines.filter(line => (bits >> (lines.find(line) else panic("it's listed"))) % 2 == 1)
+    var paper = Paper { ..blank, given: Set.of(given.map(line => Item.line(line))) }
+    if bits >> 6 == 1 { paper.given.add(:point(at(1, 1, 2))) }
+    for i, first in wishes {
+      for second in wishes[..i + 1] {
+        goals = [first, second]
+        findings = search(Construction(paper), goals, plenty)
+        if can_reach(paper, lines, goals, 0) {
+          expect findings.lines() == fewest_lines(paper, given, goals)
+        } else {
+          expect findings.outcome is :impossible
+        }
+      }
+    }
+  }
+}
+
+// These goals are chosen blindly, so many are out of reach of four lines, or of any number.
+test "where the lines never run out, only as much is ruled out as in the plain model" {
+  set_time_limit(120s)
+  var found = 0, ruled_out = 0
+  for seed in 0..120 {
+    var rng = random.new(u64(seed)), paper = Paper { width: 1, height: 1 + seed % 2 }
+    if paper.height == 1 {
+      paper.given.add(:point(at(1 + rng.below(2), rng.below(4), 3)))
+    }
+
+    expect every_line(paper, [], 20) is none
+
+    goals = List.filled_by(1 + rng.below(2), _ => {
+      w = 2 + rng.below(4)
+      point = at(rng.below(w + 1), rng.below(w * paper.height + 1), w)
+      if rng.below(3) > 0 {
+        Item.point(point)
+      } else {
+        Item.line(joining(at(rng.below(3) - 1, -1), point))
+      }
+    })
+
+    findings = search(Construction(paper), goals, plenty, 4)
+    if findings.lines() is some(count) {
+      expect count == findings.at_least and count == fewest_lines(paper, [], goals)
+      found += 1
+    } else {
+      expect findings is Findings { outcome: :none_within_limit, at_least: 5 }
+      expect not can_reach(paper, [], goals, 4)
+      ruled_out += 1
+    }
+  }
+
+  expect found >= 20 and ruled_out >= 20
 }
