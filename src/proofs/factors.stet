@@ -104,3 +104,54 @@ proof fn gcd_ignores_sign(a: Int, b: Int) {
   divides_gcd(gcd(a, -b), a, b)
   divide_each_other(gcd(a, b), gcd(a, -b))
 }
+
+// Dividing three numbers by their greatest common factor is exact, and leaves lowest terms.
+pub proof fn gcd3_divides(a: Int, b: Int, c: Int, sign: Int) {
+  require sign == 1 or sign == -1
+
+  spec factor = sign * gcd3(a, b, c)
+  claim if factor != 0 {
+    a / factor * factor == a
+      and b / factor * factor == b
+      and c / factor * factor == c
+      and gcd3(a / factor, b / factor, c / factor) == 1
+  }
+
+  if factor != 0 {
+    gcd3_is_common(a, b, c)
+    prove a % factor == 0 and b % factor == 0 and c % factor == 0 by { cases sign == 1 }
+    gcd3_scales(a / factor, b / factor, c / factor, factor)
+  }
+}
+
+proof fn gcd3_is_common(a: Int, b: Int, c: Int) {
+  claim divides(gcd3(a, b, c), a) and divides(gcd3(a, b, c), b) and divides(gcd3(a, b, c), c)
+
+  gcd_divides(a, b)
+  gcd_divides(gcd(a, b), c)
+  if gcd(a, b) != 0 {
+    divides_sum(gcd3(a, b, c), 0, gcd(a, b), a / gcd(a, b))
+    divides_sum(gcd3(a, b, c), 0, gcd(a, b), b / gcd(a, b))
+  }
+}
+
+pub proof fn gcd3_rotates(a: Int, b: Int, c: Int) {
+  require gcd3(a, b, c) == 1
+  claim gcd3(c, a, b) == 1
+
+  gcd3_is_common(c, a, b)
+  divides_gcd(gcd3(c, a, b), a, b)
+  divides_gcd(gcd3(c, a, b), gcd(a, b), c)
+}
+
+// Two triples in lowest terms that are in proportion differ at most in sign.
+pub proof fn proportions_agree(a: Int, b: Int, c: Int, d: Int, e: Int, f: Int) {
+  require gcd3(a, b, c) == 1, gcd3(d, e, f) == 1, a * e == b * d, b * f == c * e, a * f == c * d
+  claim (a == d and b == e and c == f) or (a == -d and b == -e and c == -f)
+
+  (k, m) = if a != 0 { (d, a) } else if b != 0 { (e, b) } else { (f, c) }
+  prove k * a == m * d and k * b == m * e and k * c == m * f
+  gcd3_scales(a, b, c, k)
+  gcd3_scales(d, e, f, m)
+  prove m != 0 and (k == m or k == -m)
+}
