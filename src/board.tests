@@ -22,6 +22,11 @@ test "a line that can serve several goals is counted once" {
   expect needed_for("AB = line A B\nl = line (2, 0) (2, 1)\ngoal divide A B into 2") == 0
 }
 
+test "two goals may share a line that's too large to hold" {
+  expect needed_for("goal point (1/1000003, 1/1000033)\ngoal point (999999/1000037, 2/1000039)")
+    <= 3
+}
+
 test "a crossing opens new lines, and rewinding closes them" {
   var board = board_for("grid 2 1\ngoal point (3/4, 1/2)")
   board.join_points()

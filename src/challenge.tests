@@ -48,6 +48,11 @@ test "a challenge that makes no sense says why" {
   expect complaint(figure + "l = line A (0, 0)") == "6: a line needs two different points"
   expect complaint(figure + "l = line A (1/3, 0)")
     == "6: (1/3, 0) is neither a grid point nor a given point"
+  expect complaint(figure + "l = line (1/3, 0) A")
+    == "6: (1/3, 0) is neither a grid point nor a given point"
+  expect complaint(figure + "goal divide A (10, 0) into 2") == "6: (5, 0) is off the paper"
+  expect complaint(figure + "goal point A B") == "6: expected the end of the line, but found `B`"
+  expect complaint("grid 4 3 rule") == "1: expected the end of the line, but found `rule`"
   expect complaint(figure + "goal point 2 from A to B") == "6: (8, 2) is off the paper"
   expect complaint(figure + "goal divide A A into 2") == "6: a segment needs two different ends"
   expect complaint(figure + "goal divide A B into 1")

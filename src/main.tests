@@ -6,6 +6,9 @@ const thirds: [u8] = embed "../examples/thirds.challenge"
 const answer: [u8] = embed "../examples/thirds.steps"
 const detour: [u8] = embed "../examples/thirds-detour.steps"
 
+// These goals are easy one by one, and too hard together.
+const three = "grid 2 2\ngoal point (1/7, 3/7)\ngoal point (10/11, 3/11)\ngoal point (20/13, 9/13)"
+
 fn with_tool(scene: fn()) {
   scenarios.run(main, autostart: false, () => {
     write_file("thirds", thirds)
@@ -81,6 +84,24 @@ test "check refuses a near miss, and a crossing that isn't marked" with scenario
 
       """
     expect run_command("check thirds -", input: steps) == CommandResult { exit_code: 1, stdout }
+  })
+}
+
+test "a line that only nearly passes through the goal's points is refused" with scenarios {
+  with_tool(() => {
+    write_file(
+      "tilted",
+      "grid 1 1\ngoal line (0, 0) (1, 100000000000000000001/100000000000000000000)",
+    )
+    stdout = """
+      1  l = line (0, 0) (1, 1)  x - y = 0
+
+      Goal not reached. Still missing:
+        the line 100000000000000000001x - 100000000000000000000y = 0
+
+      """
+    expect run_command("check tilted -", input: "l = line (0, 0) (1, 1)")
+      == CommandResult { exit_code: 1, stdout }
   })
 }
 
@@ -184,6 +205,19 @@ test "shorten beats a detour that trimming can't remove" with scenarios {
   })
 }
 
+test "shorten says how far it got with the effort that it was given" with scenarios {
+  with_tool(() => {
+    write_file("three", three)
+    steps = run_command("solve three --effort 1").stdout
+    verdict = """
+      # Your construction needs 13 lines. No shorter one was found.
+      # The best found has 13 lines, but a shorter one may exist.
+      # It takes at least 8 lines. The search used up its effort, which --effort raises.
+      """
+    expect run_command("shorten three - --effort 1", input: steps).stdout.starts_with(verdict)
+  })
+}
+
 test "shorten needs an answer that reaches the goal" with scenarios {
   with_tool(() => {
     stdout = "Goal not reached. Still missing:\n  the point (8/3, 5/3)\n"
@@ -211,10 +245,7 @@ test "hints give one line at a time, and build on the student's steps" with scen
 
 test "following the hints leads to the goal, even if the search can't finish" with scenarios {
   with_tool(() => {
-    write_file(
-      "three",
-      "grid 2 2\ngoal point (1/7, 3/7)\ngoal point (10/11, 3/11)\ngoal point (20/13, 9/13)",
-    )
+    write_file("three", three)
     var steps = ""
     for _ in 0..15 {
       steps.add(run_command("hint three - --effort 1", input: steps).stdout)
@@ -235,6 +266,9 @@ test "a hint that isn't found says what was ruled out" with scenarios {
       """
     expect run_command("hint hard - --effort 1", input: "l = line (0, 0) (1, 0)")
       == CommandResult { exit_code: 1, stdout }
+
+    steps = "l = line (0, 0) (1, 0)\nm = line (0, 0) (0, 1)"
+    expect run_command("hint hard - --effort 1", input: steps).stdout.contains("least 4 more lines")
   })
 }
 
@@ -252,6 +286,12 @@ test "a file that can't be read or understood exits with 2" with scenarios {
     expect run_command("check thirds thirds") == refused("thirds:2: expected `=` after grid")
     expect run_command("check thirds -", input: "P = (4/3, 4/3)")
       == refused("-:1: expected `line` or `cross`")
+    expect run_command("check thirds -", input: "l = line A (1, 0) B")
+      == refused("-:1: expected the end of the line, but found `B`")
+    expect run_command("check thirds -", input: "l = line A (1, 0)\nP = cross l AB l")
+      == refused("-:2: expected the end of the line, but found `l`")
+    expect run_command("check thirds -", input: "P = cross A AB")
+      == refused("-:1: A is a point, and a line is needed here")
     expect run_command("check thirds").exit_code == 2
   })
 }

@@ -25,6 +25,8 @@ expect 0 'No shorter one was found' shorten many solution
 # A search that can't finish stops by itself, and says so.
 printf 'grid 60 60 ruled\ngoal divide (0, 0) (60, 59) into 1000\n' > most
 expect 1 'No way to the goal was found, but one may exist' hint most
+printf 'grid 60 60\ngoal divide (1/1009, 1/1013) (60, 1/1019) into 1000\n' > crowded
+expect 1 'The search met more points and lines than it can hold' solve crowded
 
 # 100,000 steps that lead nowhere are removed.
 printf 'grid 60 60\ngoal line (0, 0) (60, 59)\n' > diagonal

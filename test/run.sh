@@ -26,5 +26,11 @@ expect_text out 'Goal reached with 2 lines, after removing 6 steps'
 expect_exit 2 "$PROGRAM" check missing missing
 expect_text err 'no such file or folder'
 
+# A verdict that couldn't be written isn't a success.
+if [ -w /dev/full ]; then
+  expect_exit 3 sh -c '"$0" solve "$1" > /dev/full' "$PROGRAM" "$examples/thirds.challenge"
+  expect_text err 'the output is incomplete'
+fi
+
 expect_exit 0 "$PROGRAM" --help
 expect_text out usage
