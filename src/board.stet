@@ -4,6 +4,8 @@ import ./geometry { Point }
 import ./paper { Item, Squares }
 import ./triple { Triple }
 
+part proofs/sheet
+
 // Why a search ended without an answer.
 pub type Stop = out_of_effort | out_of_memory | numbers_too_large
 
@@ -53,7 +55,12 @@ pub type Snapshot {
   joined: Size,
   sightings: Size,
   aimed: Size,
+  pub readonly sheet: ProofOnly<Sheet>,
 }
+  claim @points == @sheet.points.size and @lines == @sheet.lines.size
+  claim @joins == @sheet.joins.size and @aimed == @sheet.aimed.size
+  claim @sightings == @sheet.sightings.size
+  claim @crossed == @sheet.crossed and @joined == @sheet.joined
 
 // Nothing has been taken off the `earlier` board, or forgotten.
 spec fn Board.extends(self, earlier: Board) -> Bool {
@@ -147,6 +154,7 @@ pub fn Board.is_drawn(self, line: Triple) -> Bool { @lines.has(line) }
 // The new line's crossings aren't points until `mark_crossings` is called.
 pub fn Board.draw(edit self, line: Triple) {
   claim @extends(old self) and if succeeds { @lines.has(line) }
+  claim if succeeds { @sheet() == (old self).sheet().with_line(line) }
 
   @spend(1 + @targets.size)
   @lines.add(line)
@@ -275,6 +283,8 @@ fn Board.shared_lines(self, at: Size) -> Int {
 }
 
 pub fn Board.snapshot(self) -> Snapshot {
+  claim result.sheet == @sheet()
+
   Snapshot {
     points: @points.size,
     lines: @lines.size,
@@ -283,22 +293,46 @@ pub fn Board.snapshot(self) -> Snapshot {
     joined: @joined,
     sightings: @sightings.size,
     aimed: @aimed.size,
+    sheet: proof_only(@sheet()),
   }
 }
 
 pub fn Board.rewind(edit self, to: Snapshot) {
+  claim if (old self).sheet().extends(to.sheet) { @sheet() == to.sheet }
+  claim @has_gaps == old @has_gaps
+
+  spec was = @sheet()
   for at in to.lines..@lines.size {
+    invariant @targets.size == was.targets.size
+    invariant if to.lines <= was.lines.size {
+      every i, target in @targets {
+        target.point == was.targets[i].point
+          and target.lacking
+            == was.targets[i].lacking + lines_through(target.point, was.lines[to.lines..at])
+      }
+    }
+
     line = @lines.key_at(at)
     for edit target in @targets {
       if line.touches(target.point) { target.lacking += 1 }
     }
   }
 
+  prove if was.extends(to.sheet) {
+    every i, target in @targets { target.lacking == to.sheet.targets[i].lacking }
+  } by {
+    prove was.lines == to.sheet.lines + was.lines[to.lines..]
+  }
+
+  prove if was.extends(to.sheet) { @sheet().targets == to.sheet.targets }
   truncate(edit @points, to.points)
   truncate(edit @lines, to.lines)
   truncate(edit @joins, to.joins)
   truncate(edit @aimed, to.aimed)
   while @sightings.size > to.sightings {
+    invariant @sightings.entry_list().is_prefix_of(was.sightings)
+    invariant @sightings.size >= min(to.sightings, was.sightings.size)
+
     @sightings.swap_remove(@sightings.key_at(@sightings.size - 1))
   }
 
@@ -307,6 +341,8 @@ pub fn Board.rewind(edit self, to: Snapshot) {
 }
 
 fn truncate(edit set: Set<Triple>, size: Size) {
+  claim set.keys().is_prefix_of((old set).keys()) and set.size == min(size, old set.size)
+
   while set.size > size { set.swap_remove(set.key_at(set.size - 1)) }
 }
 
