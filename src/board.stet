@@ -1,10 +1,10 @@
 // The paper as the search sees it: lines can be taken back, and every crossing counts as marked.
-import ./construction { Construction }
+import ./construction { Construction, is_available }
 import ./geometry { Point }
 import ./paper { Item, Squares }
 import ./triple { Triple }
 
-part proofs/sheet
+part proofs/sheet, proofs/upkeep
 
 // Why a search ended without an answer.
 pub type Stop = out_of_effort | out_of_memory | numbers_too_large
@@ -62,80 +62,89 @@ pub type Snapshot {
   claim @sightings == @sheet.sightings.size
   claim @crossed == @sheet.crossed and @joined == @sheet.joined
 
-// Nothing has been taken off the `earlier` board, or forgotten.
-spec fn Board.extends(self, earlier: Board) -> Bool {
-  @width == earlier.width
-    and @height == earlier.height
-    and (every point in earlier.points { @points.has(point) })
-    and (every line in earlier.lines { @lines.has(line) })
-    and (@has_gaps or not earlier.has_gaps)
-}
-
-spec fn Board.holds(self, item: Item) -> Bool {
-  Triple.of(item) is some(triple)
-    and if item is :line(_) { @lines.has(triple) } else { @points.has(triple) }
-}
-
-spec fn Board.holds_crossing(self, l: Triple, m: Triple) -> Bool {
-  l.cross(m) is some(point) and (@points.has(point) or not point.is_within(@width, @height))
-}
-
-spec fn Board.holds_join(self, p: Triple, q: Triple) -> Bool {
-  p.cross(q) is some(line) and @joins.has(line)
-}
-
-spec fn Board.holds_sighting(self, point: Triple, target: Target) -> Bool {
-  target.lacking <= 0 or (point.cross(target.point) is some(line) and @sightings.has(line))
-}
-
 // One unit of effort is about one operation on a point and a line.
 pub fn Board.new(start: Construction, goals: [Item], effort: Int) -> Board {
   require goals.all(goal => goal is not :point(point) or start.paper.covers(point))
   claim if succeeds and not result.has_gaps {
-    every item in start.items() { result.holds(item) }
+    result.sheet().is_sound() and result.sheet().shows(start)
   }
 
   var board = Board { width: start.paper.width, height: start.paper.height, effort_left: effort }
+  board.set_goals(start, goals)
+
+  // Lines come first, so that a target which they already meet is never sighted from itself.
+  points = board.draw_figure(start.items())
+  spec with_lines = board.sheet()
+  board.add_points(grid_points(board.width, board.height) + points)
+  board.mark_crossings()
+  proof shows_all(board.sheet(), start)
+  board
+}
+
+fn Board.set_goals(edit self, start: Construction, goals: [Item]) {
+  proved require @targets.is_empty() and @goal_lines.is_empty()
+  claim every target in @targets { target.lacking == 2 }
+
   for goal in Set.of(goals) {
     if start.has(goal) { continue }
     triple = Triple.of(goal) else fail Stop.numbers_too_large
     match goal {
-      :point(_) => board.targets.push(Target { point: triple, lacking: 2 })
-      :line(_) => board.goal_lines.push(triple)
+      :point(_) => @targets.push(Target { point: triple, lacking: 2 })
+      :line(_) => @goal_lines.push(triple)
+    }
+  }
+}
+
+// Draws the lines among `items`, and returns the points.
+fn Board.draw_figure(edit self, items: [Item]) -> List<Triple> {
+  claim if succeeds and (old self).sheet().is_sound() { @sheet().is_sound() }
+  claim if succeeds and not @has_gaps {
+    every item in items {
+      is_among(item, if item is :line(_) { @sheet().lines } else { result })
     }
   }
 
-  // Lines come first, so that a target which they already meet is never sighted from itself.
   var points = List<Triple>()
-  for at, item in start.items() {
-    invariant board.has_gaps or every done in start.items()[..at] {
-      Triple.of(done) is some(triple)
-        and if done is :line(_) { board.lines.has(triple) } else { points.has(triple) }
+  for at, item in items {
+    invariant if (old self).sheet().is_sound() { @sheet().is_sound() }
+    invariant @has_gaps or every done in items[..at] {
+      is_among(done, if done is :line(_) { @sheet().lines } else { points })
     }
 
-    triple = board.noting_gap(Triple.of(item)) else continue
-    if item is :line(_) { board.draw(triple) } else { points.push(triple) }
+    triple = @noting_gap(Triple.of(item)) else continue
+    if item is :line(_) { @draw(triple) } else { points.push(triple) }
   }
 
-  spec with_lines = board
-  for y in 0..board.height + 1 {
-    invariant board.extends(with_lines)
+  points
+}
 
-    for x in 0..board.width + 1 {
-      invariant board.extends(with_lines)
+fn grid_points(width: Squares, height: Squares) -> List<Triple> {
+  claim has_grid(result, width, height + 1)
 
-      board.add_point(Triple.grid_point(x, y))
+  var points = List<Triple>()
+  for y in 0..height + 1 {
+    invariant has_grid(points, width, y)
+
+    for x in 0..width + 1 {
+      invariant has_grid(points, width, y) and every i in 0..x { has_grid_point(points, i, y) }
+
+      points.push(Triple.grid_point(x, y))
     }
+  }
+
+  points
+}
+
+fn Board.add_points(edit self, points: [Triple]) {
+  claim if succeeds {
+    @follows(old self) and every point in points { @sheet().points.has(point) }
   }
 
   for at, point in points {
-    invariant board.extends(with_lines) and every done in points[..at] { board.points.has(done) }
+    invariant @follows(old self) and every done in points[..at] { @sheet().points.has(done) }
 
-    board.add_point(point)
+    @add_point(point)
   }
-
-  board.mark_crossings()
-  board
 }
 
 fn Board.spend(edit self, effort: Int) {
@@ -153,9 +162,10 @@ pub fn Board.is_drawn(self, line: Triple) -> Bool { @lines.has(line) }
 
 // The new line's crossings aren't points until `mark_crossings` is called.
 pub fn Board.draw(edit self, line: Triple) {
-  claim @extends(old self) and if succeeds { @lines.has(line) }
   claim if succeeds { @sheet() == (old self).sheet().with_line(line) }
+  claim if succeeds and (old self).sheet().is_sound() { @sheet().is_sound() }
 
+  proof drawing_is_sound(@sheet(), line)
   @spend(1 + @targets.size)
   @lines.add(line)
   for edit target in @targets {
@@ -165,77 +175,81 @@ pub fn Board.draw(edit self, line: Triple) {
 
 // Brings `points` up to date. It's left until they're needed, since most lines lead nowhere.
 pub fn Board.mark_crossings(edit self) {
-  claim @extends(old self)
-  claim if succeeds and not @has_gaps {
-    every at in old @crossed..@lines.size {
-      every earlier in 0..at { @holds_crossing(@lines.key_at(at), @lines.key_at(earlier)) }
-    }
-  }
+  claim if succeeds { @follows(old self) and @sheet().is_crossed() }
+  claim @joined == old @joined
 
   for at in @crossed..@lines.size {
-    invariant @extends(old self) and identical(@lines, old @lines)
-    invariant @has_gaps or every j in old @crossed..at {
-      every i in 0..j { @holds_crossing(@lines.key_at(j), @lines.key_at(i)) }
-    }
+    invariant @follows(old self)
+    invariant @has_gaps or every j in @crossed..at { @sheet().has_crossings(j, j) }
 
     @spend(at)
     spec before = self
     for earlier in 0..at {
-      invariant @extends(before) and identical(@lines, old @lines)
-      invariant @has_gaps
-        or every i in 0..earlier { @holds_crossing(@lines.key_at(at), @lines.key_at(i)) }
+      invariant @follows(before)
+      invariant @has_gaps or @sheet().has_crossings(at, earlier)
 
       point = @noting_gap(@lines.key_at(at).cross(@lines.key_at(earlier))) else continue
       if point.is_within(@width, @height) { @add_point(point) }
     }
   }
 
+  spec marked = @sheet()
   @crossed = @lines.size
+  proof filling_in_is_sound(marked, @sheet())
 }
 
 fn Board.add_point(edit self, point: Triple) {
-  claim @extends(old self) and identical(@lines, old @lines) and @points.has(point)
-  claim if succeeds and not @has_gaps and not (old @points).has(point) {
-    every target in @targets { @holds_sighting(point, target) }
-  }
+  claim if succeeds { @follows(old self) and @sheet().points.has(point) }
 
+  spec was = @sheet()
   position = @points.size
   if not @points.add(point) { return }
   @spend(1 + @targets.size + @goal_lines.size)
   for at in 0..@targets.size {
+    invariant was.sightings.is_prefix_of(@sheet().sightings)
+      and was.aimed.is_prefix_of(@sheet().aimed)
+    invariant @has_gaps or not old @has_gaps
+    invariant @has_gaps or every i in 0..at { @sheet().sights_target(position, was.targets[i]) }
+
     if @targets[at].lacking <= 0 { continue }
     if @noting_gap(point.cross(@targets[at].point)) is some(line) { @sight(line, position) }
   }
 
+  spec before = @sheet()
   for at in 0..@goal_lines.size {
+    invariant before.sightings.is_prefix_of(@sheet().sightings)
+      and before.aimed.is_prefix_of(@sheet().aimed)
+    invariant every i in 0..at { @sheet().sights_line(position, @goal_lines[i]) }
+
     if @goal_lines[at].touches(point) { @sight(@goal_lines[at], position) }
   }
+
+  prove @has_gaps or @sheet().sights_goals(position)
+  proof filling_in_is_sound(was, @sheet())
 }
 
 fn Board.sight(edit self, line: Triple, position: Size) {
+  claim @sheet().is_sighted(line, position)
+  claim (old self).sheet().sightings.is_prefix_of(@sheet().sightings)
+  claim (old self).sheet().aimed.is_prefix_of(@sheet().aimed)
+
   if @sightings.get_or_insert(line, position) != position { @aimed.add(line) }
 }
 
 // Brings `joins` up to date. It's slow, so it's left until they're needed.
 pub fn Board.join_points(edit self) {
-  claim if succeeds and not @has_gaps {
-    every at in old @joined..@points.size {
-      every earlier in 0..at { @holds_join(@points.key_at(at), @points.key_at(earlier)) }
-    }
-  }
+  claim if succeeds { @follows(old self) and @sheet().is_joined() }
 
   for at in @joined..@points.size {
-    invariant @has_gaps or every j in old @joined..at {
-      every i in 0..j { @holds_join(@points.key_at(j), @points.key_at(i)) }
-    }
+    invariant (old self).sheet().joins.is_prefix_of(@sheet().joins)
+    invariant @has_gaps
+      or (not old @has_gaps and every j in @joined..at { @sheet().has_joins(j, j) })
 
     @spend(at)
     spec before = self
     for earlier in 0..at {
-      invariant (@has_gaps or not before.has_gaps)
-        and every line in before.joins { @joins.has(line) }
-      invariant @has_gaps
-        or every i in 0..earlier { @holds_join(@points.key_at(at), @points.key_at(i)) }
+      invariant before.sheet().joins.is_prefix_of(@sheet().joins)
+      invariant @has_gaps or (not before.has_gaps and @sheet().has_joins(at, earlier))
 
       line = @noting_gap(@points.key_at(at).cross(@points.key_at(earlier))) else continue
       @joins.add(line)
@@ -243,6 +257,7 @@ pub fn Board.join_points(edit self) {
   }
 
   @joined = @points.size
+  proof filling_in_is_sound((old self).sheet(), @sheet())
 }
 
 // Returns a number of further lines that any solution has to draw, which is 0 only if every goal is

@@ -75,7 +75,13 @@ pub fn Construction.reaches(self, goals: [Item]) -> Bool {
 }
 
 // Lists the given figure, and then what the steps made. The grid's points are left out.
-pub fn Construction.items(self) -> List<Item> { @paper.given.keys() + @made.keys() }
+pub fn Construction.items(self) -> List<Item> {
+  claim every item: Item {
+    result.has(item) == (@paper.given.has(item) or any step in @steps { step.made() == item })
+  }
+
+  @paper.given.keys() + @made.keys()
+}
 
 // This is the length by which constructions are compared.
 pub fn Construction.line_count(self) -> Size {

@@ -21,12 +21,18 @@ pub type Triple {
   claim @w > 0 or (@w == 0 and (@x > 0 or (@x == 0 and @y > 0)))
 
 // The triple is exactly this point or line. A line's three numbers may all have the other sign.
-spec fn Triple.stands_for(self, item: Item) -> Bool {
+pub spec fn Triple.stands_for(self, item: Item) -> Bool {
   match item {
     :point(point) => @x == point.x.value() and @y == point.y.value() and @w == point.w.value()
     :line(line) => (@x == line.a.value() and @y == line.b.value() and @w == line.c.value())
       or (@x == -line.a.value() and @y == -line.b.value() and @w == -line.c.value())
   }
+}
+
+pub spec fn Triple.is_cross_of(self, a: Triple, b: Triple) -> Bool {
+  opaque
+
+  @is_reduced_from(a.y * b.w - a.w * b.y, a.w * b.x - a.x * b.w, a.x * b.y - a.y * b.x)
 }
 
 // The triple is (x, y, w) with a common factor taken out.
@@ -61,13 +67,7 @@ pub fn Triple.to_point(self) -> Point {
 // Returns the line through two different points, or the crossing of two different lines. The
 // crossing of parallel lines has a w of 0, and so is on no paper.
 pub fn Triple.cross(self, other: Triple) -> Triple? {
-  claim if result is some(triple) {
-    triple.is_reduced_from(
-      @y * other.w - @w * other.y,
-      @w * other.x - @x * other.w,
-      @x * other.y - @y * other.x,
-    )
-  }
+  claim if result is some(triple) { triple.is_cross_of(self, other) }
 
   reduced(
     i128(@y) * other.w - i128(@w) * other.y,

@@ -20,26 +20,26 @@ pub proof fn is_within_exactly(a: Triple, point: Point, paper: Paper) {
 
 pub proof fn joins_exactly(a: Triple, b: Triple, p: Point, q: Point, line: Line) {
   require a.stands_for(:point(p)), b.stands_for(:point(q)), lies_on(p, line), lies_on(q, line)
-  claim if a.cross(b) returns some(join) { join.stands_for(:line(line)) }
-
-  factors.gcd3_rotates(line.a.value(), line.b.value(), line.c.value())
-  if a.cross(b) returns some(join) {
+  claim every join: Triple {
+    if join.is_cross_of(a, b) { join.stands_for(:line(line)) }
+  } by {
+    factors.gcd3_rotates(line.a.value(), line.b.value(), line.c.value())
     touches_both(a, b, join, line.a.value(), line.b.value(), line.c.value())
   }
 }
 
 pub proof fn crosses_exactly(a: Triple, b: Triple, l: Line, m: Line, point: Point) {
   require a.stands_for(:line(l)), b.stands_for(:line(m)), lies_on(point, l), lies_on(point, m)
-  claim if a.cross(b) returns some(crossing) { crossing.stands_for(:point(point)) }
-
-  if a.cross(b) returns some(crossing) {
+  claim every crossing: Triple {
+    if crossing.is_cross_of(a, b) { crossing.stands_for(:point(point)) }
+  } by {
     touches_both(a, b, crossing, point.x.value(), point.y.value(), point.w.value())
   }
 }
 
 // Only the cross of two triples touches them both.
 proof fn touches_both(a: Triple, b: Triple, t: Triple, x: Int, y: Int, w: Int) {
-  require t.is_reduced_from(a.y * b.w - a.w * b.y, a.w * b.x - a.x * b.w, a.x * b.y - a.y * b.x)
+  require t.is_cross_of(a, b)
   require gcd3(w, x, y) == 1, a.x * x + a.y * y + a.w * w == 0, b.x * x + b.y * y + b.w * w == 0
   claim (t.x == x and t.y == y and t.w == w) or (t.x == -x and t.y == -y and t.w == -w)
 
