@@ -1,10 +1,10 @@
 // The paper as the search sees it: lines can be taken back, and every crossing counts as marked.
 import ./construction { Construction, is_available }
-import ./geometry { Point }
+import ./geometry { Line, Point }
 import ./paper { Item, Squares }
 import ./triple { Triple }
 
-part proofs/sheet, proofs/upkeep
+part proofs/sheet, proofs/upkeep, proofs/bound
 
 // Why a search ended without an answer.
 pub type Stop = out_of_effort | out_of_memory | numbers_too_large
@@ -84,8 +84,15 @@ pub fn Board.new(start: Construction, goals: [Item], effort: Int) -> Board {
 fn Board.set_goals(edit self, start: Construction, goals: [Item]) {
   proved require @targets.is_empty() and @goal_lines.is_empty()
   claim every target in @targets { target.lacking == 2 }
+  claim are_different(@goal_lines)
 
-  for goal in Set.of(goals) {
+  wanted = Set.of(goals).keys()
+  for at, goal in wanted {
+    invariant are_different(@goal_lines)
+    invariant every triple in @goal_lines {
+      any done in wanted[..at] { done is :line(_) and triple.stands_for(done) }
+    }
+
     if start.has(goal) { continue }
     triple = Triple.of(goal) else fail Stop.numbers_too_large
     match goal {
@@ -264,12 +271,25 @@ pub fn Board.join_points(edit self) {
 // met. Each goal line counts, and so does each line that a target lacks, unless it might be one
 // that has been counted already. So every line that's counted serves a goal that isn't met yet.
 pub fn Board.lines_needed(edit self) -> Int {
+  claim if succeeds {
+    result >= 0 and (@sheet().needs(result) or not @sheet().is_sound())
+  }
+
+  claim @sheet() == (old self).sheet() and @has_gaps == old @has_gaps
+
+  spec sheet = @sheet()
   @spend(@goal_lines.size)
   var needed = @goal_lines.count(line => not @lines.has(line))
+  proof counting_begins(sheet)
   for at in 0..@targets.size {
+    invariant needed >= 0 and (sheet.needs_before(at, needed) or not sheet.is_sound())
+
+    proof counting_goes_on(sheet, at, needed)
     if @targets[at].lacking <= 0 { continue }
     @spend(at + @goal_lines.size)
-    needed += max(@targets[at].lacking - @shared_lines(at), 0)
+    shared = @shared_lines(at)
+    proof a_target_adds(sheet, at, needed, shared)
+    needed += max(@targets[at].lacking - shared, 0)
   }
 
   needed
@@ -278,17 +298,36 @@ pub fn Board.lines_needed(edit self) -> Int {
 // Counts the undrawn lines through a target that also serve a goal line or an earlier target. It
 // stops at 2, since no target lacks more.
 fn Board.shared_lines(self, at: Size) -> Int {
+  claim @sheet().shares_at_most(at, result)
+
+  spec sheet = @sheet()
   point = @targets[at].point
+  proof meets_as_its_line(point)
   var first: Triple? = none
-  for line in @goal_lines {
+  for i, line in @goal_lines {
+    invariant every l: Line {
+      if passes_through(l, point)
+          and not sheet.holds(:line(l))
+          and is_among(:line(l), @goal_lines[..i]) {
+        first is some(triple) and triple.stands_for(:line(l))
+      }
+    }
+
     if not line.touches(point) or @lines.has(line) { continue }
     if first is not none { return 2 }
     first = line
   }
 
-  for other in @targets[..at] {
+  for i, other in @targets[..at] {
+    invariant every l: Line {
+      if passes_through(l, point) and not sheet.holds(:line(l)) and sheet.serves(l, i) {
+        first is some(triple) and triple.stands_for(:line(l))
+      }
+    }
+
     if other.lacking <= 0 { continue }
     line = point.cross(other.point) else return 2  // Counting too many is safe.
+    proof is_their_line(line, point, other.point)
     if @lines.has(line) or first == line { continue }
     if first is not none { return 2 }
     first = line

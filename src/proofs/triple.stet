@@ -23,9 +23,30 @@ pub proof fn joins_exactly(a: Triple, b: Triple, p: Point, q: Point, line: Line)
   claim every join: Triple {
     if join.is_cross_of(a, b) { join.stands_for(:line(line)) }
   } by {
-    factors.gcd3_rotates(line.a.value(), line.b.value(), line.c.value())
-    touches_both(a, b, join, line.a.value(), line.b.value(), line.c.value())
+    is_the_only_line(join, a, b, line)
   }
+}
+
+pub proof fn is_the_only_line(join: Triple, a: Triple, b: Triple, line: Line) {
+  require join.is_cross_of(a, b)
+  require line.a.value() * a.x + line.b.value() * a.y + line.c.value() * a.w == 0
+  require line.a.value() * b.x + line.b.value() * b.y + line.c.value() * b.w == 0
+  claim join.stands_for(:line(line))
+
+  factors.gcd3_rotates(line.a.value(), line.b.value(), line.c.value())
+  touches_both(a, b, join, line.a.value(), line.b.value(), line.c.value())
+}
+
+pub proof fn one_line_for_a_triple(a: Triple, l: Line, m: Line) {
+  about a.stands_for(:line(l)), a.stands_for(:line(m))
+
+  require a.stands_for(:line(l)), a.stands_for(:line(m))
+
+  claim l == m
+
+  l.a.equals_by_value(m.a)
+  l.b.equals_by_value(m.b)
+  l.c.equals_by_value(m.c)
 }
 
 pub proof fn crosses_exactly(a: Triple, b: Triple, l: Line, m: Line, point: Point) {

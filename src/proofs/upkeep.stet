@@ -8,10 +8,17 @@ pub spec fn Sheet.is_sound(self) -> Bool {
 
   @crossed <= @lines.size
     and @joined <= @points.size
+    and are_different(@goal_lines)
     and (every at in 0..@crossed { @has_crossings(at, at) })
     and (every at in 0..@joined { @has_joins(at, at) })
     and (every at in 0..@points.size { @sights_goals(at) })
     and every target in @targets { target.lacking + lines_through(target.point, @lines) <= 2 }
+}
+
+spec fn are_different(triples: [Triple]) -> Bool {
+  every j in 0..triples.size {
+    every i in 0..j { triples[i] != triples[j] }
+  }
 }
 
 pub spec fn Sheet.is_crossed(self) -> Bool { @crossed == @lines.size }
