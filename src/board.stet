@@ -1,10 +1,10 @@
 // The paper as the search sees it: lines can be taken back, and every crossing counts as marked.
 import ./construction { Construction, is_available }
-import ./geometry { Line, Point }
-import ./paper { Item, Squares }
+import ./geometry { Line, Point, are_parallel, lies_on, same_place }
+import ./paper { Item, Paper, Squares }
 import ./triple { Triple }
 
-part proofs/sheet, proofs/upkeep, proofs/bound
+part proofs/sheet, proofs/upkeep, proofs/bound, proofs/ways
 
 // Why a search ended without an answer.
 pub type Stop = out_of_effort | out_of_memory | numbers_too_large
@@ -165,7 +165,11 @@ fn Board.noting_gap(edit self, triple: Triple?) -> Triple? {
   triple
 }
 
-pub fn Board.is_drawn(self, line: Triple) -> Bool { @lines.has(line) }
+pub fn Board.is_drawn(self, line: Triple) -> Bool {
+  claim result == @sheet().lines.has(line)
+
+  @lines.has(line)
+}
 
 // The new line's crossings aren't points until `mark_crossings` is called.
 pub fn Board.draw(edit self, line: Triple) {
@@ -327,7 +331,6 @@ fn Board.shared_lines(self, at: Size) -> Int {
 
     if other.lacking <= 0 { continue }
     line = point.cross(other.point) else return 2  // Counting too many is safe.
-    proof is_their_line(line, point, other.point)
     if @lines.has(line) or first == line { continue }
     if first is not none { return 2 }
     first = line

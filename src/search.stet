@@ -61,44 +61,95 @@ type Explorer { board: Board, has_hit_limit: Bool = true }
 // on. That loses nothing: a line only ever adds points, so any set can be drawn by always taking
 // its earliest line in `joins`, and the lines that this opens up are added at the end.
 fn Explorer.explore(edit self, lines_left: Int, first: Size) -> Bool {
+  spec was = (old @board).sheet()
+  claim if succeeds and not result { @board.follows(old @board) }
+  claim if succeeds and not result and not @board.has_gaps and was.is_sound() {
+    not was.can_finish(false, first, lines_left)
+      and (@has_hit_limit or not was.can_finish(false, first, none))
+  }
+
+  claim @has_hit_limit or not old @has_hit_limit
+
   needed = @board.lines_needed()
   if needed == 0 { return true }
   if needed >= lines_left {
     @has_hit_limit = true
+    proof board.a_way_with_no_spare_line_aims(was, needed, first, lines_left)
     return @aim(lines_left, 0)
   }
 
   @board.mark_crossings()
   @board.join_points()
   before = @board.snapshot()
+  spec sheet = @board.sheet()
+  proof board.filling_in_keeps_ways(was, sheet, false, first, lines_left)
+  proof board.filling_in_keeps_ways(was, sheet, false, first, none)
   for at in first..@board.joins.size {
+    invariant @board.sheet() == sheet
+      and @board.follows(old @board)
+      and (@has_hit_limit or not old @has_hit_limit)
+    invariant if not @board.has_gaps and was.is_sound() {
+      (if was.can_finish(false, first, lines_left) { sheet.can_finish(false, at, lines_left) })
+        and if was.can_finish(false, first, none) {
+          @has_hit_limit or sheet.can_finish(false, at, none)
+        }
+    }
+
+    proof board.a_way_takes_or_leaves(sheet, false, at, lines_left)
+    proof board.a_way_takes_or_leaves(sheet, false, at, none)
     line = @board.joins.key_at(at)
     if @board.is_drawn(line) { continue }
     @board.draw(line)
     if @explore(lines_left - 1, at + 1) { return true }
+    proof board.can_be_rewound(sheet, line, @board.sheet())
     @board.rewind(before)
   }
 
+  proof board.a_way_takes_some_choice(was, sheet, needed, false, lines_left)
+  proof board.a_way_takes_some_choice(was, sheet, needed, false, none)
   false
 }
 
 // Like `explore`, once there's no line to spare. Each has to serve a goal, so only `aimed` is
 // tried.
 fn Explorer.aim(edit self, lines_left: Int, first: Size) -> Bool {
+  spec was = (old @board).sheet()
+  claim if succeeds and not result { @board.follows(old @board) }
+  claim if succeeds and not result and not @board.has_gaps and was.is_sound() {
+    not was.can_finish(true, first, lines_left)
+  }
+
+  claim @has_hit_limit == old @has_hit_limit
+
   needed = @board.lines_needed()
   if needed == 0 { return true }
+  proof board.a_way_is_long_enough(was, needed, true, first, lines_left)
   if needed > lines_left { return false }
 
   @board.mark_crossings()
   before = @board.snapshot()
+  spec sheet = @board.sheet()
+  proof board.filling_in_keeps_ways(was, sheet, true, first, lines_left)
   for at in first..@board.aimed.size {
+    invariant @board.sheet() == sheet
+      and @board.follows(old @board)
+      and @has_hit_limit == old @has_hit_limit
+    invariant if not @board.has_gaps
+        and was.is_sound()
+        and was.can_finish(true, first, lines_left) {
+      sheet.can_finish(true, at, lines_left)
+    }
+
+    proof board.a_way_takes_or_leaves(sheet, true, at, lines_left)
     line = @board.aimed.key_at(at)
     if @board.is_drawn(line) { continue }
     @board.draw(line)
     if @aim(lines_left - 1, at + 1) { return true }
+    proof board.can_be_rewound(sheet, line, @board.sheet())
     @board.rewind(before)
   }
 
+  proof board.a_way_takes_some_choice(was, sheet, needed, true, lines_left)
   false
 }
 

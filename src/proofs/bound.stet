@@ -168,13 +168,14 @@ proof fn a_target_adds(sheet: Sheet, at: Int, needed: Int, shared: Int) {
 }
 
 // A triple that's made from two points is any line that passes through both.
-proof fn is_their_line(join: Triple, a: Triple, b: Triple) {
-  require join.is_cross_of(a, b)
-  claim every line: Line {
-    if passes_through(line, a) and passes_through(line, b) { join.stands_for(:line(line)) }
-  } by {
-    triple.is_the_only_line(join, a, b, line)
-  }
+proof fn is_their_line(join: Triple, a: Triple, b: Triple, line: Line) {
+  about join.is_cross_of(a, b), passes_through(line, a)
+
+  require join.is_cross_of(a, b), passes_through(line, a), passes_through(line, b)
+
+  claim join.stands_for(:line(line))
+
+  triple.is_the_only_line(join, a, b, line)
 }
 
 proof fn meets_as_its_line(point: Triple) {

@@ -18,7 +18,17 @@ pub spec data Sheet {
 // A Target, with no limit on its number.
 pub spec data ExactTarget { point: Triple, lacking: Int }
 
+pub spec fn Sheet.sights_each_line_once(self) -> Bool {
+  every a in @sightings {
+    every b in @sightings {
+      if a.key == b.key { a.value == b.value }
+    }
+  }
+}
+
 pub spec fn Board.sheet(self) -> Sheet {
+  claim result.sights_each_line_once()
+
   Sheet {
     width: @width,
     height: @height,
