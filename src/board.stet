@@ -1,10 +1,10 @@
 // The paper as the search sees it: lines can be taken back, and every crossing counts as marked.
-import ./construction { Construction, is_available }
+import ./construction { Construction, Step, completes, is_available }
 import ./geometry { Line, Point, are_parallel, lies_on, same_place }
 import ./paper { Item, Paper, Squares }
 import ./triple { Triple }
 
-part proofs/sheet, proofs/upkeep, proofs/bound, proofs/ways
+part proofs/sheet, proofs/upkeep, proofs/bound, proofs/ways, proofs/rivals
 
 // Why a search ended without an answer.
 pub type Stop = out_of_effort | out_of_memory | numbers_too_large
@@ -66,7 +66,9 @@ pub type Snapshot {
 pub fn Board.new(start: Construction, goals: [Item], effort: Int) -> Board {
   require goals.all(goal => goal is not :point(point) or start.paper.covers(point))
   claim if succeeds and not result.has_gaps {
-    result.sheet().is_sound() and result.sheet().shows(start)
+    result.sheet().is_sound()
+      and result.sheet().shows(start)
+      and result.sheet().aims_at(start, goals)
   }
 
   var board = Board { width: start.paper.width, height: start.paper.height, effort_left: effort }
@@ -84,11 +86,12 @@ pub fn Board.new(start: Construction, goals: [Item], effort: Int) -> Board {
 fn Board.set_goals(edit self, start: Construction, goals: [Item]) {
   proved require @targets.is_empty() and @goal_lines.is_empty()
   claim every target in @targets { target.lacking == 2 }
-  claim are_different(@goal_lines)
+  claim are_different(@goal_lines) and @sheet().aims_at(start, goals)
 
   wanted = Set.of(goals).keys()
   for at, goal in wanted {
     invariant are_different(@goal_lines)
+      and every target in @targets { is_wanted(target.point, start, goals) }
     invariant every triple in @goal_lines {
       any done in wanted[..at] { done is :line(_) and triple.stands_for(done) }
     }
@@ -104,6 +107,7 @@ fn Board.set_goals(edit self, start: Construction, goals: [Item]) {
 
 // Draws the lines among `items`, and returns the points.
 fn Board.draw_figure(edit self, items: [Item]) -> List<Triple> {
+  claim @targets.map(target => target.point) == (old @targets).map(target => target.point)
   claim if succeeds and (old self).sheet().is_sound() { @sheet().is_sound() }
   claim if succeeds and not @has_gaps {
     every item in items {
@@ -113,6 +117,7 @@ fn Board.draw_figure(edit self, items: [Item]) -> List<Triple> {
 
   var points = List<Triple>()
   for at, item in items {
+    invariant @targets.map(target => target.point) == (old @targets).map(target => target.point)
     invariant if (old self).sheet().is_sound() { @sheet().is_sound() }
     invariant @has_gaps or every done in items[..at] {
       is_among(done, if done is :line(_) { @sheet().lines } else { points })

@@ -74,6 +74,13 @@ pub fn Construction.reaches(self, goals: [Item]) -> Bool {
   goals.all(goal => @has(goal))
 }
 
+// `work` goes on from `start`, on the same paper, and reaches the goals.
+pub spec fn completes(work: Construction, start: Construction, goals: [Item]) -> Bool {
+  work.reaches(goals)
+    and identical(work.paper, start.paper)
+    and start.steps.is_prefix_of(work.steps)
+}
+
 // Lists the given figure, and then what the steps made. The grid's points are left out.
 pub fn Construction.items(self) -> List<Item> {
   claim every item: Item {

@@ -1,9 +1,11 @@
 // Looks for the fewest further lines that reach the goals, by trying every way with one line, then
 // with two, and so on. What it finds is replayed under the rules before anyone sees it.
-import ./board { Board, Stop }
-import ./construction { Construction }
+import ./board { Board, Sheet, Stop }
+import ./construction { Construction, completes }
 import ./geometry { Line, Point }
 import ./paper { Item }
+
+part proofs/search
 
 pub type Outcome =
   | found(Construction, Int)  // the start with steps that reach the goals, and the effort left
@@ -14,30 +16,47 @@ pub type Outcome =
 // Every way with fewer than `at_least` further lines has been ruled out, whatever the outcome.
 pub data Findings { outcome: Outcome, at_least: Int }
 
-pub spec fn completes(work: Construction, start: Construction, goals: [Item]) -> Bool {
-  work.reaches(goals)
-    and identical(work.paper, start.paper)
-    and start.steps.is_prefix_of(work.steps)
+// Every construction that goes on from `start` to the goals has at least `count` lines in all.
+pub spec fn takes_at_least(count: Int, start: Construction, goals: [Item]) -> Bool {
+  every rival: Construction {
+    if completes(rival, start, goals) { rival.line_count() >= count }
+  }
+}
+
+pub spec fn is_out_of_reach(start: Construction, goals: [Item]) -> Bool {
+  every rival: Construction { not completes(rival, start, goals) }
 }
 
 pub fn search(start: Construction, goals: [Item], effort: Int, max_lines: Int? = none) -> Findings {
   claim if result.outcome is :found(work, _) { completes(work, start, goals) }
+  claim takes_at_least(start.line_count() + result.at_least, start, goals)
+  claim if result.outcome is :impossible { is_out_of_reach(start, goals) }
 
+  proof no_line_is_lost(start, goals)
   var at_least = 0
   {
     var explorer = Explorer { board: Board(start, goals, effort) }
     beginning = explorer.board.snapshot()
     var limit = explorer.board.lines_needed()
+    spec first = explorer.board
+    proof too_few(first.sheet(), first.sheet(), start, goals, limit)
     loop {
+      invariant explorer.board.follows(first) and explorer.has_hit_limit
+      invariant takes_at_least(start.line_count() + at_least, start, goals)
+      invariant explorer.board.has_gaps or takes_at_least(start.line_count() + limit, start, goals)
+
       if not explorer.board.has_gaps { at_least = limit }
       if max_lines is some(most) and limit > most { break }
 
       explorer.has_hit_limit = false
+      spec sheet = explorer.board.sheet()
       if explorer.explore(limit, 0) {
         work = replay(start, explorer.board.lines_since(beginning), goals)
         return Findings { outcome: :found(work, explorer.board.effort_left), at_least }
       }
 
+      proof too_few(first.sheet(), sheet, start, goals, limit + 1)
+      proof none_at_all(first.sheet(), sheet, start, goals)
       if not explorer.has_hit_limit { break }
       limit += 1
     }

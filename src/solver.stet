@@ -1,8 +1,8 @@
 // Decides what may be said of a construction's length, from what the search has ruled out.
 import ./board { Stop }
-import ./construction { Construction }
+import ./construction { Construction, completes }
 import ./paper { Item }
-import ./search { Findings, completes }
+import ./search { Findings }
 
 // Why a search left the question open. Every construction has `at_least` this many lines.
 pub data Doubt { at_least: Int, stop: Stop }

@@ -322,3 +322,11 @@ pub proof fn can_be_rewound(before: Sheet, line: Triple, sheet: Sheet) {
   require not before.lines.has(line), sheet.fills_in(before.with_line(line))
   claim sheet.extends(before)
 }
+
+pub proof fn more_lines_would_do(sheet: Sheet, few: Int, more: Int) {
+  claim if few <= more and sheet.can_finish(false, 0, few) { sheet.can_finish(false, 0, more) }
+
+  prove every way: Way {
+    if few <= more and sheet.finishes(way, false, 0, few) { sheet.finishes(way, false, 0, more) }
+  }
+}
