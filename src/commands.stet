@@ -51,6 +51,13 @@ pub fn solve(challenge: Challenge, effort: Int) -> Report {
       }
   }
 
+  // Nobody is told that a goal can't be reached if some student could reach it.
+  claim every rival: Construction {
+    if identical(rival.paper, challenge.paper) and rival.reaches(challenge.goals) {
+      not result.text.starts_with("# The goal can't be reached")
+    }
+  }
+
   answer = solver.solve(Construction(challenge.paper), challenge.goals, effort)
   work = answer.construction() else return Report { text: verdict(answer), is_success: false }
   Report { text: verdict(answer) + transcript.write(work.steps, challenge.names), is_success: true }

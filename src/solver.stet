@@ -2,7 +2,7 @@
 import ./board { Stop }
 import ./construction { Construction, completes }
 import ./paper { Item }
-import ./search { Findings }
+import ./search { Findings, is_out_of_reach, takes_at_least }
 
 // Why a search left the question open. Every construction has `at_least` this many lines.
 pub data Doubt { at_least: Int, stop: Stop }
@@ -20,26 +20,15 @@ pub fn Answer.construction(self) -> read Construction? {
   }
 }
 
-// The answer says no more about finishing `start` than these findings do. They count further lines,
-// and an answer counts the lines of `start` too.
-spec fn follows_from(answer: Answer, start: Construction, findings: Findings) -> Bool {
-  fewest = start.line_count() + findings.at_least
-  match answer {
-    :shortest(work) => work.line_count() <= fewest
-    :perhaps_shortest(work, doubt) => doubt.at_least == fewest and fewest < work.line_count()
-    :impossible => findings.outcome is :impossible
-    :unknown(doubt) => doubt.at_least == fewest
-  }
-}
-
-// The answer rests on a search from this very start, for all of these goals.
-// - That a search's findings are true is only tested.
+// All that the answer says about finishing `start` is true, of every construction that there is.
 pub spec fn is_justified(answer: Answer, start: Construction, goals: [Item]) -> Bool {
-  (if answer.construction() is some(work) { completes(work, start, goals) }) and any effort: Int {
-    any max_lines: Int? {
-      search.search(start, goals, effort, max_lines) returns _
-        and follows_from(answer, start, search.search(start, goals, effort, max_lines))
-    }
+  match answer {
+    :shortest(work) =>
+      completes(work, start, goals) and takes_at_least(work.line_count(), start, goals)
+    :perhaps_shortest(work, doubt) =>
+      completes(work, start, goals) and takes_at_least(doubt.at_least, start, goals)
+    :impossible => is_out_of_reach(start, goals)
+    :unknown(doubt) => takes_at_least(doubt.at_least, start, goals)
   }
 }
 
@@ -59,6 +48,13 @@ pub fn shorten(known: Construction, goals: [Item], effort: Int) -> Answer {
     and identical(work.paper, known.paper)
     and work.line_count() <= known.line_count()
   claim is_justified(result, Construction(known.paper), goals)
+
+  // No student can ever beat a construction that was called shortest.
+  claim every rival: Construction {
+    if result is :shortest(work) and identical(rival.paper, known.paper) and rival.reaches(goals) {
+      work.line_count() <= rival.line_count()
+    }
+  }
 
   improve(Construction(known.paper), goals, known, effort)
 }
@@ -107,6 +103,11 @@ fn one_by_one(start: Construction, goals: [Item], effort: Int) -> Construction? 
 fn judge(known: Construction?, drawn: Size, findings: Findings) -> Answer {
   claim if result is :shortest(work) { work.line_count() <= drawn + findings.at_least }
   claim if result is :impossible { findings.outcome is :impossible }
+  claim if result is :perhaps_shortest(work, doubt) {
+    doubt.at_least == drawn + findings.at_least < work.line_count()
+  }
+
+  claim if result is :unknown(doubt) { doubt.at_least == drawn + findings.at_least }
 
   // A search that wasn't stopped leaves a doubt only if it had to pass over large numbers.
   stop = if findings.outcome is :stopped(reason) { reason } else { Stop.numbers_too_large }
