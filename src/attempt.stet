@@ -19,6 +19,8 @@ pub fn Attempt.new(challenge: Challenge) -> Attempt {
 
 // Stops at the first Mistake or IllegalStep.
 pub fn replay(challenge: Challenge, text: Str) -> Attempt {
+  claim if succeeds { identical(result.construction.paper, challenge.paper) }
+
   var attempt = Attempt(challenge)
   var statements = notation.statements(text)
   for edit statement in statements { attempt.play(edit statement) }
