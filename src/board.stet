@@ -76,7 +76,6 @@ pub fn Board.new(start: Construction, goals: [Item], effort: Int) -> Board {
 
   // Lines come first, so that a target which they already meet is never sighted from itself.
   points = board.draw_figure(start.items())
-  spec with_lines = board.sheet()
   board.add_points(grid_points(board.width, board.height) + points)
   board.mark_crossings()
   proof shows_all(board.sheet(), start)
@@ -117,8 +116,6 @@ fn Board.draw_figure(edit self, items: [Item]) -> List<Triple> {
 
   var points = List<Triple>()
   for at, item in items {
-    invariant @targets.map(target => target.point) == (old @targets).map(target => target.point)
-    invariant if (old self).sheet().is_sound() { @sheet().is_sound() }
     invariant @has_gaps or every done in items[..at] {
       is_among(done, if done is :line(_) { @sheet().lines } else { points })
     }
@@ -135,13 +132,7 @@ fn grid_points(width: Squares, height: Squares) -> List<Triple> {
 
   var points = List<Triple>()
   for y in 0..height + 1 {
-    invariant has_grid(points, width, y)
-
-    for x in 0..width + 1 {
-      invariant has_grid(points, width, y) and every i in 0..x { has_grid_point(points, i, y) }
-
-      points.push(Triple.grid_point(x, y))
-    }
+    for x in 0..width + 1 { points.push(Triple.grid_point(x, y)) }
   }
 
   points
@@ -152,11 +143,7 @@ fn Board.add_points(edit self, points: [Triple]) {
     @follows(old self) and every point in points { @sheet().points.has(point) }
   }
 
-  for at, point in points {
-    invariant @follows(old self) and every done in points[..at] { @sheet().points.has(done) }
-
-    @add_point(point)
-  }
+  for point in points { @add_point(point) }
 }
 
 fn Board.spend(edit self, effort: Int) {
@@ -386,14 +373,12 @@ pub fn Board.rewind(edit self, to: Snapshot) {
     prove was.lines == to.sheet.lines + was.lines[to.lines..]
   }
 
-  prove if was.extends(to.sheet) { @sheet().targets == to.sheet.targets }
   truncate(edit @points, to.points)
   truncate(edit @lines, to.lines)
   truncate(edit @joins, to.joins)
   truncate(edit @aimed, to.aimed)
   while @sightings.size > to.sightings {
     invariant @sightings.entry_list().is_prefix_of(was.sightings)
-    invariant @sightings.size >= min(to.sightings, was.sightings.size)
 
     @sightings.swap_remove(@sightings.key_at(@sightings.size - 1))
   }

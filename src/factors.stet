@@ -29,7 +29,6 @@ pub fn greatest_common_factor(first: Integer, second: Integer) -> Integer {
       (a, b) = skip_ahead(a, b)
     } else {
       division = a.div_rem_truncated(b) else return a.abs()
-      proof euclid_step(a.value(), b.value(), division.quotient.value())
       (a, b) = (b, division.remainder)
     }
   }
@@ -50,9 +49,9 @@ fn skip_ahead(a: Integer, b: Integer) -> (Integer, Integer) {
   var x = a.shr(shift).to_int() else panic("62 bits fit")
   var y = b.shr(shift).to_int() else panic("b is no longer than a")
 
-  // The pair has become (pa + qb, ra + sb), whose leading bits are about x and y.
   var p = 1, q = 0, r = 0, s = 1
   while y.abs() > 1 << 31 {
+    // The pair has become (pa + qb, ra + sb), whose leading bits are about x and y.
     invariant gcd(p * a.value() + q * b.value(), r * a.value() + s * b.value())
       == gcd(a.value(), b.value())
 

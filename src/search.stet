@@ -32,7 +32,6 @@ pub fn search(start: Construction, goals: [Item], effort: Int, max_lines: Int? =
   claim takes_at_least(start.line_count() + result.at_least, start, goals)
   claim if result.outcome is :impossible { is_out_of_reach(start, goals) }
 
-  proof no_line_is_lost(start, goals)
   var at_least = 0
   {
     var explorer = Explorer { board: Board(start, goals, effort) }
@@ -42,6 +41,8 @@ pub fn search(start: Construction, goals: [Item], effort: Int, max_lines: Int? =
     proof too_few(first.sheet(), first.sheet(), start, goals, limit)
     loop {
       invariant explorer.board.follows(first) and explorer.has_hit_limit
+
+      // `at_least` is always true, and `limit` is too until there's a gap.
       invariant takes_at_least(start.line_count() + at_least, start, goals)
       invariant explorer.board.has_gaps or takes_at_least(start.line_count() + limit, start, goals)
 
@@ -142,7 +143,6 @@ fn Explorer.aim(edit self, lines_left: Int, first: Size) -> Bool {
 
   needed = @board.lines_needed()
   if needed == 0 { return true }
-  proof board.a_way_is_long_enough(was, needed, true, first, lines_left)
   if needed > lines_left { return false }
 
   @board.mark_crossings()

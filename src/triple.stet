@@ -92,7 +92,6 @@ fn reduced(x: i128, y: i128, w: i128) -> Triple? {
   proof factors.gcd3_divides(w, x, y, sign)
   if Coordinate.of(x) is some(a) and Coordinate.of(y) is some(b) and Coordinate.of(w) is some(c) {
     proof factors.std_agrees(c, a)
-    proof factors.std_agrees(c.gcd(a), b)
     factor = sign * c.gcd(a).gcd(b)
     return Triple { x: a / factor, y: b / factor, w: c / factor }
   }

@@ -66,12 +66,6 @@ spec fn Sheet.shares_at_most(self, at: Int, count: Int) -> Bool {
     })
 }
 
-proof fn count_grows(lines: [Line], f: fn(Line) -> Bool, g: fn(Line) -> Bool) {
-  require every line in lines { g(line) or not f(line) }
-  claim lines.count(f) <= lines.count(g)
-  claim if any line in lines { g(line) and not f(line) } { lines.count(f) < lines.count(g) }
-}
-
 proof fn goal_lines_are_needed(sheet: Sheet, todo: [Line], count: Int) {
   require sheet.is_met_by(todo),
     are_different(sheet.goal_lines),
@@ -87,9 +81,6 @@ proof fn goal_lines_are_needed(sheet: Sheet, todo: [Line], count: Int) {
         not is_among(:line(line), sheet.goal_lines[..count - 1])
       }
     }
-
-    (fewer, more) = (sheet.goal_lines[..count - 1], sheet.goal_lines[..count])
-    count_grows(todo, line => is_among(:line(line), fewer), line => is_among(:line(line), more))
   }
 }
 
@@ -130,9 +121,6 @@ proof fn few_are_shared(sheet: Sheet, todo: [Line], at: Int, shared: Int) {
   if todo.size > 0 {
     rest = todo[..todo.size - 1]
     few_are_shared(sheet, rest, at, shared)
-    if sheet.is_shared(todo[todo.size - 1], at) {
-      prove every line in rest { not sheet.is_shared(line, at) }
-    }
   }
 }
 
@@ -140,12 +128,6 @@ proof fn counting_goes_on(sheet: Sheet, at: Int, needed: Int) {
   require 0 <= at < sheet.targets.size
 
   claim if sheet.needs_before(at, needed) { sheet.needs_before(at + 1, needed) }
-
-  prove every way: Way {
-    sheet.count_serving(way.todo, at) <= sheet.count_serving(way.todo, at + 1)
-  } by {
-    count_grows(way.todo, line => sheet.serves(line, at), line => sheet.serves(line, at + 1))
-  }
 }
 
 proof fn a_target_adds(sheet: Sheet, at: Int, needed: Int, shared: Int) {
@@ -157,7 +139,6 @@ proof fn a_target_adds(sheet: Sheet, at: Int, needed: Int, shared: Int) {
   }
 
   if sheet.is_sound() and sheet.needs_before(at, needed) and more > 0 {
-    prove shared < 2
     prove every way: Way {
       if sheet.is_met_by(way.todo) { needed + more <= sheet.count_serving(way.todo, at + 1) }
     } by {

@@ -4,31 +4,11 @@ spec fn divides(d: Int, n: Int) -> Bool {
   if d == 0 { n == 0 } else { n % d == 0 }
 }
 
-proof fn divides_multiple(d: Int, k: Int) { claim divides(d, k * d) }
-
-proof fn divides_sum(d: Int, a: Int, b: Int, k: Int) {
-  require divides(d, a), divides(d, b)
-  claim divides(d, a + k * b)
-
-  if d != 0 {
-    prove a + k * b == (a / d + k * (b / d)) * d
-    divides_multiple(d, a / d + k * (b / d))
-  }
-}
-
-proof fn divide_each_other(a: Int, b: Int) {
-  require a >= 0, b >= 0, divides(a, b), divides(b, a)
-  claim a == b
-}
-
 proof fn gcd_divides(a: Int, b: Int) {
   decreases b.abs()
   claim divides(gcd(a, b), a) and divides(gcd(a, b), b)
 
-  if b != 0 {
-    gcd_divides(b, a % b)
-    divides_sum(gcd(a, b), a % b, b, a / b)
-  }
+  if b != 0 { gcd_divides(b, a % b) }
 }
 
 proof fn divides_gcd(d: Int, a: Int, b: Int) {
@@ -36,10 +16,7 @@ proof fn divides_gcd(d: Int, a: Int, b: Int) {
   decreases b.abs()
   claim divides(d, gcd(a, b))
 
-  if b != 0 {
-    divides_sum(d, a, b, -(a / b))
-    divides_gcd(d, b, a % b)
-  }
+  if b != 0 { divides_gcd(d, b, a % b) }
 }
 
 pub proof fn euclid_step(a: Int, b: Int, quotient: Int) {
@@ -47,12 +24,8 @@ pub proof fn euclid_step(a: Int, b: Int, quotient: Int) {
 
   rest = a - quotient * b
   gcd_divides(a, b)
-  divides_sum(gcd(a, b), a, b, -quotient)
   divides_gcd(gcd(a, b), b, rest)
-  gcd_divides(b, rest)
-  divides_sum(gcd(b, rest), rest, b, quotient)
   divides_gcd(gcd(b, rest), a, b)
-  divide_each_other(gcd(a, b), gcd(b, rest))
 }
 
 pub proof fn std_agrees(a: Int, b: Int) {
@@ -60,8 +33,6 @@ pub proof fn std_agrees(a: Int, b: Int) {
   claim a.gcd(b) == gcd(a, b)
 
   gcd_divides(a, b)
-  divides_gcd(a.gcd(b), a, b)
-  divide_each_other(a.gcd(b), gcd(a, b))
 }
 
 proof fn gcd_scales(a: Int, b: Int, k: Int) {
@@ -77,7 +48,6 @@ proof fn gcd_scales(a: Int, b: Int, k: Int) {
 pub proof fn gcd3_scales(a: Int, b: Int, c: Int, k: Int) {
   claim gcd3(k * a, k * b, k * c) == k.abs() * gcd3(a, b, c)
 
-  gcd_scales(a, b, k)
   gcd_scales(gcd(a, b), if k < 0 { -c } else { c }, k.abs())
   gcd_ignores_sign(gcd(a, b), c)
 }
@@ -96,13 +66,9 @@ pub proof fn lowest_terms_agree(a: Int, b: Int, c: Int, k: Int, d: Int, e: Int, 
 proof fn gcd_ignores_sign(a: Int, b: Int) {
   claim gcd(a, -b) == gcd(a, b)
 
-  euclid_step(a, b, 0)
-  euclid_step(a, -b, 0)
   gcd_divides(a, b)
-  gcd_divides(a, -b)
   divides_gcd(gcd(a, b), a, -b)
   divides_gcd(gcd(a, -b), a, b)
-  divide_each_other(gcd(a, b), gcd(a, -b))
 }
 
 // Dividing three numbers by their greatest common factor is exact, and leaves lowest terms.
@@ -119,7 +85,7 @@ pub proof fn gcd3_divides(a: Int, b: Int, c: Int, sign: Int) {
 
   if factor != 0 {
     gcd3_is_common(a, b, c)
-    prove a % factor == 0 and b % factor == 0 and c % factor == 0 by { cases sign == 1 }
+    prove a % factor == 0 and b % factor == 0 and c % factor == 0
     gcd3_scales(a / factor, b / factor, c / factor, factor)
   }
 }
@@ -127,12 +93,7 @@ pub proof fn gcd3_divides(a: Int, b: Int, c: Int, sign: Int) {
 proof fn gcd3_is_common(a: Int, b: Int, c: Int) {
   claim divides(gcd3(a, b, c), a) and divides(gcd3(a, b, c), b) and divides(gcd3(a, b, c), c)
 
-  gcd_divides(a, b)
   gcd_divides(gcd(a, b), c)
-  if gcd(a, b) != 0 {
-    divides_sum(gcd3(a, b, c), 0, gcd(a, b), a / gcd(a, b))
-    divides_sum(gcd3(a, b, c), 0, gcd(a, b), b / gcd(a, b))
-  }
 }
 
 pub proof fn gcd3_rotates(a: Int, b: Int, c: Int) {
@@ -140,7 +101,6 @@ pub proof fn gcd3_rotates(a: Int, b: Int, c: Int) {
   claim gcd3(c, a, b) == 1
 
   gcd3_is_common(c, a, b)
-  divides_gcd(gcd3(c, a, b), a, b)
   divides_gcd(gcd3(c, a, b), gcd(a, b), c)
 }
 

@@ -56,13 +56,7 @@ proof fn two_lines_are_coming(sheet: Sheet, todo: [Line], point: Triple, l: Line
   require sheet.holds(:line(l)) or todo.has(l), sheet.holds(:line(m)) or todo.has(m)
   claim lines_through(point, sheet.lines) + count_through(point, todo) >= 2
 
-  meets_as_its_line(point)
   prove if sheet.holds(:line(l)) or sheet.holds(:line(m)) { lines_through(point, sheet.lines) >= 1 }
-  prove if todo.has(l) or todo.has(m) { count_through(point, todo) >= 1 }
-  prove if todo.has(l) and todo.has(m) { count_through(point, todo) >= 2 }
-  prove if sheet.holds(:line(l)) and sheet.holds(:line(m)) {
-    lines_through(point, sheet.lines) >= 2
-  }
 }
 
 proof fn a_target_is_met(sheet: Sheet, way: Way, point: Triple, goal: Point) {

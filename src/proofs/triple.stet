@@ -67,7 +67,6 @@ proof fn touches_both(a: Triple, b: Triple, t: Triple, x: Int, y: Int, w: Int) {
   (cx, cy, cw) = (a.y * b.w - a.w * b.y, a.w * b.x - a.x * b.w, a.x * b.y - a.y * b.x)
   factor = signed_factor(cx, cy, cw)
   prove cw * x == cx * w
-  prove cx * y == cy * x
   prove cw * y == cy * w
   prove factor * (t.w * x - t.x * w) == 0
   prove factor * (t.x * y - t.y * x) == 0

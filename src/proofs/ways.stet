@@ -66,14 +66,6 @@ pub proof fn filling_in_keeps_ways(
 ) {
   require sheet.fills_in(earlier)
   claim if earlier.can_finish(is_aiming, first, most) { sheet.can_finish(is_aiming, first, most) }
-
-  if 0 <= first <= earlier.choices(is_aiming).size {
-    prove every way: Way {
-      if earlier.finishes(way, is_aiming, first, most) {
-        sheet.finishes(way, is_aiming, first, most)
-      }
-    }
-  }
 }
 
 // A way either passes over the choice at `at`, or goes on from it with one line fewer.
@@ -146,16 +138,6 @@ proof fn leaving_out(todo: [Line], k: Int) {
   }
 }
 
-pub proof fn a_way_is_long_enough(
-  sheet: Sheet,
-  needed: Int,
-  is_aiming: Bool,
-  first: Int,
-  most: Int,
-) {
-  claim if sheet.needs(needed) and sheet.can_finish(is_aiming, first, most) { needed <= most }
-}
-
 // With no line to spare, each is essential, or the goals would be met with fewer than are needed.
 pub proof fn a_way_with_no_spare_line_aims(sheet: Sheet, needed: Int, first: Int, most: Int) {
   require most <= needed
@@ -170,7 +152,6 @@ pub proof fn a_way_with_no_spare_line_aims(sheet: Sheet, needed: Int, first: Int
   } by {
     prove every k, line in way.todo { sheet.is_essential(line, way.todo) } by {
       rest = Way { work: way.work, todo: way.todo.without(k) }
-      leaving_out(way.todo, k)
       prove if not sheet.is_essential(line, way.todo) { sheet.is_met_by(rest.todo) }
     }
   }
@@ -201,12 +182,6 @@ pub proof fn a_way_takes_some_choice(
       prove every line in way.todo { not sheet.can_draw(line) } by {
         if sheet.can_draw(line) { is_a_choice(sheet, line, way.todo) }
       }
-
-      prove if not way.todo.is_empty() { sheet.holds(:line(way.todo[0])) }
-    }
-
-    prove every way: Way {
-      if sheet.is_met_by(way.todo) { earlier.is_met_by(way.todo) }
     }
   }
 }
@@ -296,8 +271,6 @@ proof fn is_joined_there(sheet: Sheet, line: Line, i: Int, j: Int) {
   require sheet.is_sound(), sheet.is_joined(), 0 <= i < j < sheet.points.size
   require passes_through(line, sheet.points[i]), passes_through(line, sheet.points[j])
   claim is_among(:line(line), sheet.joins)
-
-  prove sheet.has_joins(j, j)
 }
 
 proof fn is_sighted_there(sheet: Sheet, line: Line, todo: [Line], at: Int) {
@@ -310,23 +283,10 @@ proof fn is_sighted_there(sheet: Sheet, line: Line, todo: [Line], at: Int) {
     sighting.stands_for(:line(line)) and sheet.is_sighted(sighting, at)
   }
 
-  prove sheet.sights_goals(at)
-
   meets_as_its_line(sheet.points[at])
-  prove every target in sheet.targets {
-    if passes_through(line, target.point) { count_through(target.point, todo) > 0 }
-  }
 }
 
 pub proof fn can_be_rewound(before: Sheet, line: Triple, sheet: Sheet) {
   require not before.lines.has(line), sheet.fills_in(before.with_line(line))
   claim sheet.extends(before)
-}
-
-pub proof fn more_lines_would_do(sheet: Sheet, few: Int, more: Int) {
-  claim if few <= more and sheet.can_finish(false, 0, few) { sheet.can_finish(false, 0, more) }
-
-  prove every way: Way {
-    if few <= more and sheet.finishes(way, false, 0, few) { sheet.finishes(way, false, 0, more) }
-  }
 }
