@@ -29,6 +29,8 @@ pub spec fn is_out_of_reach(start: Construction, goals: [Item]) -> Bool {
 
 pub fn search(start: Construction, goals: [Item], effort: Int, max_lines: Int? = none) -> Findings {
   claim if result.outcome is :found(work, _) { completes(work, start, goals) }
+
+  // Nothing is missed, whatever the effort. src/proofs/ways.stet has the heart of the argument.
   claim takes_at_least(start.line_count() + result.at_least, start, goals)
   claim if result.outcome is :impossible { is_out_of_reach(start, goals) }
 
@@ -83,9 +85,11 @@ type Explorer { board: Board, has_hit_limit: Bool = true }
 fn Explorer.explore(edit self, lines_left: Int, first: Size) -> Bool {
   spec was = (old @board).sheet()
   claim if succeeds and not result { @board.follows(old @board) }
+
+  // If it finds no way, there's none that short, and none at all unless it has hit its limit.
   claim if succeeds and not result and not @board.has_gaps and was.is_sound() {
-    not was.can_finish(false, first, lines_left)
-      and (@has_hit_limit or not was.can_finish(false, first, none))
+    not was.can_finish(:joins, first, lines_left)
+      and (@has_hit_limit or not was.can_finish(:joins, first, none))
   }
 
   claim @has_hit_limit or not old @has_hit_limit
@@ -102,21 +106,21 @@ fn Explorer.explore(edit self, lines_left: Int, first: Size) -> Bool {
   @board.join_points()
   before = @board.snapshot()
   spec sheet = @board.sheet()
-  proof board.filling_in_keeps_ways(was, sheet, false, first, lines_left)
-  proof board.filling_in_keeps_ways(was, sheet, false, first, none)
+  proof board.filling_in_keeps_ways(was, sheet, :joins, first, lines_left)
+  proof board.filling_in_keeps_ways(was, sheet, :joins, first, none)
   for at in first..@board.joins.size {
     invariant @board.sheet() == sheet
       and @board.follows(old @board)
       and (@has_hit_limit or not old @has_hit_limit)
     invariant if not @board.has_gaps and was.is_sound() {
-      (if was.can_finish(false, first, lines_left) { sheet.can_finish(false, at, lines_left) })
-        and if was.can_finish(false, first, none) {
-          @has_hit_limit or sheet.can_finish(false, at, none)
+      (if was.can_finish(:joins, first, lines_left) { sheet.can_finish(:joins, at, lines_left) })
+        and if was.can_finish(:joins, first, none) {
+          @has_hit_limit or sheet.can_finish(:joins, at, none)
         }
     }
 
-    proof board.a_way_takes_or_leaves(sheet, false, at, lines_left)
-    proof board.a_way_takes_or_leaves(sheet, false, at, none)
+    proof board.a_way_takes_or_leaves(sheet, :joins, at, lines_left)
+    proof board.a_way_takes_or_leaves(sheet, :joins, at, none)
     line = @board.joins.key_at(at)
     if @board.is_drawn(line) { continue }
     @board.draw(line)
@@ -125,8 +129,8 @@ fn Explorer.explore(edit self, lines_left: Int, first: Size) -> Bool {
     @board.rewind(before)
   }
 
-  proof board.a_way_takes_some_choice(was, sheet, needed, false, lines_left)
-  proof board.a_way_takes_some_choice(was, sheet, needed, false, none)
+  proof board.a_way_takes_some_choice(was, sheet, needed, :joins, lines_left)
+  proof board.a_way_takes_some_choice(was, sheet, needed, :joins, none)
   false
 }
 
@@ -136,7 +140,7 @@ fn Explorer.aim(edit self, lines_left: Int, first: Size) -> Bool {
   spec was = (old @board).sheet()
   claim if succeeds and not result { @board.follows(old @board) }
   claim if succeeds and not result and not @board.has_gaps and was.is_sound() {
-    not was.can_finish(true, first, lines_left)
+    not was.can_finish(:aimed, first, lines_left)
   }
 
   claim @has_hit_limit == old @has_hit_limit
@@ -148,18 +152,18 @@ fn Explorer.aim(edit self, lines_left: Int, first: Size) -> Bool {
   @board.mark_crossings()
   before = @board.snapshot()
   spec sheet = @board.sheet()
-  proof board.filling_in_keeps_ways(was, sheet, true, first, lines_left)
+  proof board.filling_in_keeps_ways(was, sheet, :aimed, first, lines_left)
   for at in first..@board.aimed.size {
     invariant @board.sheet() == sheet
       and @board.follows(old @board)
       and @has_hit_limit == old @has_hit_limit
     invariant if not @board.has_gaps
         and was.is_sound()
-        and was.can_finish(true, first, lines_left) {
-      sheet.can_finish(true, at, lines_left)
+        and was.can_finish(:aimed, first, lines_left) {
+      sheet.can_finish(:aimed, at, lines_left)
     }
 
-    proof board.a_way_takes_or_leaves(sheet, true, at, lines_left)
+    proof board.a_way_takes_or_leaves(sheet, :aimed, at, lines_left)
     line = @board.aimed.key_at(at)
     if @board.is_drawn(line) { continue }
     @board.draw(line)
@@ -168,7 +172,7 @@ fn Explorer.aim(edit self, lines_left: Int, first: Size) -> Bool {
     @board.rewind(before)
   }
 
-  proof board.a_way_takes_some_choice(was, sheet, needed, true, lines_left)
+  proof board.a_way_takes_some_choice(was, sheet, needed, :aimed, lines_left)
   false
 }
 

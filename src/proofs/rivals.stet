@@ -82,8 +82,8 @@ pub proof fn a_rival_is_a_way(
     sheet.shows(start),
     sheet.aims_at(start, goals),
     completes(rival, start, goals)
-  claim sheet.can_finish(false, 0, rival.line_count() - start.line_count())
-  claim sheet.can_finish(false, 0, none)
+  claim sheet.can_finish(:joins, 0, rival.line_count() - start.line_count())
+  claim sheet.can_finish(:joins, 0, none)
 
   way = Way { work: rival, todo: sheet.undrawn(rival.steps) }
   few_are_undrawn(sheet, start.steps, rival.steps)
@@ -99,6 +99,6 @@ pub proof fn a_rival_is_a_way(
   }
 
   prove sheet.is_met_by(way.todo)
-  prove sheet.finishes(way, false, 0, rival.line_count() - start.line_count())
-  prove sheet.finishes(way, false, 0, none)
+  prove sheet.finishes(way, :joins, 0, rival.line_count() - start.line_count())
+  prove sheet.finishes(way, :joins, 0, none)
 }

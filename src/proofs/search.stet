@@ -10,7 +10,7 @@ proof fn too_few(first: Sheet, sheet: Sheet, start: Construction, goals: [Item],
   require sheet.fills_in(first)
 
   spec is_ruled_out = is_set_up(first, start, goals)
-    and (first.needs(count) or not sheet.can_finish(false, 0, count - 1))
+    and (first.needs(count) or not sheet.can_finish(:joins, 0, count - 1))
   claim if is_ruled_out { takes_at_least(start.line_count() + count, start, goals) }
 
   prove every rival: Construction {
@@ -25,7 +25,7 @@ proof fn too_few(first: Sheet, sheet: Sheet, start: Construction, goals: [Item],
 proof fn none_at_all(first: Sheet, sheet: Sheet, start: Construction, goals: [Item]) {
   require sheet.fills_in(first)
 
-  spec is_ruled_out = is_set_up(first, start, goals) and not sheet.can_finish(false, 0, none)
+  spec is_ruled_out = is_set_up(first, start, goals) and not sheet.can_finish(:joins, 0, none)
   claim if is_ruled_out { is_out_of_reach(start, goals) }
 
   prove every rival: Construction {

@@ -5,25 +5,29 @@
 // and the rest of the way is then a way to finish that passes over all the choices so far.
 part of board
 
-spec fn Sheet.choices(self, is_aiming: Bool) -> [Triple] {
-  if is_aiming { @aimed } else { @joins }
+// The list that the search takes its next line from.
+pub type Source = joins | aimed
+
+spec fn Sheet.choices(self, source: Source) -> [Triple] {
+  if source is :aimed { @aimed } else { @joins }
 }
 
-// There's a way to finish with at most `most` lines, which uses no choice before `first`.
-pub spec fn Sheet.can_finish(self, is_aiming: Bool, first: Int, most: Int?) -> Bool {
+// There's a way to finish with at most `most` lines, which uses no choice before `first`. With
+// `:aimed`, each of its lines is essential too.
+pub spec fn Sheet.can_finish(self, source: Source, first: Int, most: Int?) -> Bool {
   opaque
 
-  0 <= first <= @choices(is_aiming).size and any way: Way { @finishes(way, is_aiming, first, most) }
+  0 <= first <= @choices(source).size and any way: Way { @finishes(way, source, first, most) }
 }
 
-spec fn Sheet.finishes(self, way: Way, is_aiming: Bool, first: Int, most: Int?) -> Bool {
+spec fn Sheet.finishes(self, way: Way, source: Source, first: Int, most: Int?) -> Bool {
   @is_part_of(way)
     and @is_met_by(way.todo)
     and (if most is some(count) { way.todo.size <= count })
-    and (if is_aiming {
+    and (if source is :aimed {
       every line in way.todo { @is_essential(line, way.todo) }
     })
-    and every at, choice in @choices(is_aiming) {
+    and every at, choice in @choices(source) {
       if at < first {
         every line in way.todo { not choice.stands_for(:line(line)) }
       }
@@ -60,44 +64,44 @@ spec fn one_fewer(most: Int?) -> Int? {
 pub proof fn filling_in_keeps_ways(
   earlier: Sheet,
   sheet: Sheet,
-  is_aiming: Bool,
+  source: Source,
   first: Int,
   most: Int?,
 ) {
   require sheet.fills_in(earlier)
-  claim if earlier.can_finish(is_aiming, first, most) { sheet.can_finish(is_aiming, first, most) }
+  claim if earlier.can_finish(source, first, most) { sheet.can_finish(source, first, most) }
 }
 
 // A way either passes over the choice at `at`, or goes on from it with one line fewer.
-pub proof fn a_way_takes_or_leaves(sheet: Sheet, is_aiming: Bool, at: Int, most: Int?) {
-  require 0 <= at < sheet.choices(is_aiming).size
+pub proof fn a_way_takes_or_leaves(sheet: Sheet, source: Source, at: Int, most: Int?) {
+  require 0 <= at < sheet.choices(source).size
 
-  spec choice = sheet.choices(is_aiming)[at]
-  spec goes_on = sheet.can_finish(is_aiming, at + 1, most)
+  spec choice = sheet.choices(source)[at]
+  spec goes_on = sheet.can_finish(source, at + 1, most)
     or (not sheet.lines.has(choice)
-      and sheet.with_line(choice).can_finish(is_aiming, at + 1, one_fewer(most)))
-  claim if sheet.can_finish(is_aiming, at, most) { goes_on }
+      and sheet.with_line(choice).can_finish(source, at + 1, one_fewer(most)))
+  claim if sheet.can_finish(source, at, most) { goes_on }
 
   prove every way: Way {
-    if sheet.finishes(way, is_aiming, at, most) { goes_on }
+    if sheet.finishes(way, source, at, most) { goes_on }
   } by {
     if way.todo.find_where(line => choice.stands_for(:line(line))) is some(k) {
-      taking_a_line(sheet, way, is_aiming, at, most, k)
+      taking_a_line(sheet, way, source, at, most, k)
     } else {
-      prove sheet.finishes(way, is_aiming, at + 1, most)
+      prove sheet.finishes(way, source, at + 1, most)
     }
   }
 }
 
-proof fn taking_a_line(sheet: Sheet, way: Way, is_aiming: Bool, at: Int, most: Int?, k: Int) {
-  require 0 <= at < sheet.choices(is_aiming).size, 0 <= k < way.todo.size
+proof fn taking_a_line(sheet: Sheet, way: Way, source: Source, at: Int, most: Int?, k: Int) {
+  require 0 <= at < sheet.choices(source).size, 0 <= k < way.todo.size
 
-  spec choice = sheet.choices(is_aiming)[at]
+  spec choice = sheet.choices(source)[at]
 
-  require choice.stands_for(:line(way.todo[k])), sheet.finishes(way, is_aiming, at, most)
+  require choice.stands_for(:line(way.todo[k])), sheet.finishes(way, source, at, most)
 
   claim not sheet.lines.has(choice)
-  claim sheet.with_line(choice).can_finish(is_aiming, at + 1, one_fewer(most))
+  claim sheet.with_line(choice).can_finish(source, at + 1, one_fewer(most))
 
   after = sheet.with_line(choice)
   rest = Way { work: way.work, todo: way.todo.without(k) }
@@ -113,11 +117,11 @@ proof fn taking_a_line(sheet: Sheet, way: Way, is_aiming: Bool, at: Int, most: I
 
   prove after.is_part_of(rest)
   prove after.is_met_by(rest.todo)
-  prove if is_aiming {
+  prove if source is :aimed {
     every line in rest.todo { after.is_essential(line, rest.todo) }
   }
 
-  prove after.finishes(rest, is_aiming, at + 1, one_fewer(most))
+  prove after.finishes(rest, source, at + 1, one_fewer(most))
 }
 
 proof fn leaving_out(todo: [Line], k: Int) {
@@ -141,13 +145,13 @@ proof fn leaving_out(todo: [Line], k: Int) {
 // With no line to spare, each is essential, or the goals would be met with fewer than are needed.
 pub proof fn a_way_with_no_spare_line_aims(sheet: Sheet, needed: Int, first: Int, most: Int) {
   require most <= needed
-  claim if sheet.needs(needed) and sheet.can_finish(false, first, most) {
-    sheet.can_finish(true, 0, most)
+  claim if sheet.needs(needed) and sheet.can_finish(:joins, first, most) {
+    sheet.can_finish(:aimed, 0, most)
   }
 
   prove every way: Way {
-    if sheet.needs(needed) and sheet.finishes(way, false, first, most) {
-      sheet.finishes(way, true, 0, most)
+    if sheet.needs(needed) and sheet.finishes(way, :joins, first, most) {
+      sheet.finishes(way, :aimed, 0, most)
     }
   } by {
     prove every k, line in way.todo { sheet.is_essential(line, way.todo) } by {
@@ -162,21 +166,21 @@ pub proof fn a_way_takes_some_choice(
   earlier: Sheet,
   sheet: Sheet,
   needed: Int,
-  is_aiming: Bool,
+  source: Source,
   most: Int?,
 ) {
   require sheet.fills_in(earlier)
   require needed > 0,
     sheet.is_crossed(),
-    is_aiming or sheet.is_joined(),
+    source is :aimed or sheet.is_joined(),
     sheet.sights_each_line_once()
 
-  spec end = sheet.choices(is_aiming).size
-  claim if sheet.is_sound() and earlier.needs(needed) { not sheet.can_finish(is_aiming, end, most) }
+  spec end = sheet.choices(source).size
+  claim if sheet.is_sound() and earlier.needs(needed) { not sheet.can_finish(source, end, most) }
 
   if sheet.is_sound() and earlier.needs(needed) {
     prove every way: Way {
-      if sheet.finishes(way, is_aiming, end, most) { way.todo.is_empty() }
+      if sheet.finishes(way, source, end, most) { way.todo.is_empty() }
     } by {
       steps_are_held_until_a_line(sheet, way, way.work.steps.size)
       prove every line in way.todo { not sheet.can_draw(line) } by {
