@@ -15,7 +15,8 @@
 3. A near miss never counts as success, and an exact hit always does.
 4. Removing the steps that contributed nothing never breaks a construction.
 5. A hint or a solution obeys the same rules as a student, and leads to the goal.
-6. A construction is called shortest only when all shorter ones have been ruled out.
+6. A construction is called shortest only when all shorter ones have been ruled out. Likewise,
+   "can't be reached", "and no fewer" and "at least" are said only when they're true.
 
 ## Other rules that a user would notice
 - A grid has 1 to 60 squares each way, and `divide` takes 2 to 1,000 parts.
