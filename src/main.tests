@@ -70,6 +70,43 @@ test "check removes dead ends and repeats, and mends the steps that used a repea
   })
 }
 
+test "a dead end is removed even if it made a line that the student then drew again"
+    with scenarios {
+  with_tool(() => {
+    steps = """
+      u = line (1, 1) (2, 1)
+      v = line (0, 0) (3, 2)
+      M = cross u v
+      dead = line M (2, 0)
+      b = line (1, 2) (2, 0)
+      P = cross b AB
+      e = line (2, 3) (3, 1)
+      Q = cross e AB
+      """
+    stdout = """
+      1  u = line (1, 1) (2, 1)  y = 1        not needed
+      2  v = line (0, 0) (3, 2)  2x - 3y = 0  not needed
+      3  M = cross u v           (3/2, 1)     not needed
+      4  dead = line M (2, 0)    2x + y = 4   not needed
+      5  b = line (1, 2) (2, 0)  2x + y = 4
+      6  P = cross b AB          (4/3, 4/3)
+      7  e = line (2, 3) (3, 1)  2x + y = 7
+      8  Q = cross e AB          (8/3, 5/3)
+
+      Goal reached with 2 lines, after removing 4 steps that contributed nothing:
+
+      b = line (1, 2) (2, 0)
+      P = cross b AB
+      e = line (2, 3) (3, 1)
+      Q = cross e AB
+
+      """
+    expect run_command("check thirds -", input: steps) == CommandResult { stdout }
+    expect run_command("shorten thirds -", input: steps).stdout
+      .starts_with("# Your construction needs 2 lines. No shorter one was found.\n# Shortest")
+  })
+}
+
 test "check refuses a near miss, and a crossing that isn't marked" with scenarios {
   with_tool(() => {
     steps = "b = line (1, 0) (2, 3)\nP = cross b AB\ne = line (2, 3) (3, 1)"
