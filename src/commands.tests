@@ -1,6 +1,9 @@
 // Whatever a command prints as steps is read back, and held to the rules and to the plain model.
+import random
+import ./geometry
 import ./model { Sample, fewest_lines, random_sample }
 import ./notation { Names }
+import ./paper { Item }
 
 const plenty = 100_000_000
 
@@ -77,4 +80,89 @@ test "the steps that check keeps pass the check, with nothing more to remove" (s
   again = attempt.replay(task, kept)
   expect again.entries.size == student.entries.size - report.text.count("not needed")
   expect check(task, again).text.ends_with("\nGoal reached with {lines(lines_in(task, kept))}.\n")
+}
+
+// A file of steps that's being written, and every way to refer to each point and line in it.
+type Student { rng: random.Rng, steps: List<Text> = [], spellings: Map<Item, List<Text>> = Map() }
+
+fn Student.know(edit self, item: Item, spelling: Str) {
+  @spellings.get_or_insert(item, []).push(spelling)
+}
+
+// Later spellings are likelier.
+fn Student.spell(edit self, item: Item) -> Text {
+  choices = @spellings.get(item) else panic("it's known")
+  choices[max(@rng.below(choices.size), @rng.below(choices.size))]
+}
+
+fn Student.write(edit self, made: Item, first: Item, second: Item) {
+  name = "s{@steps.size}"
+  operands = [@spell(first), @spell(second)].join(" ")
+  @steps.push("{name} = {if made is :line(_) { "line" } else { "cross" }} {operands}")
+  @know(made, name)
+  if made is :point(point) { @know(made, point.coordinates()) }
+}
+
+// Draws each line of the route through its latest two points, and again through any two. Then marks
+// each of its crossings, even those that are known.
+fn repetitive_steps(sample: Sample, task: Challenge, seed: u64) -> List<Text> {
+  var student = Student { rng: random.new(seed) }, drawn = sample.given
+  for point in model.known_points(sample.paper, []) {
+    student.know(:point(point), point.coordinates())
+  }
+
+  for item in sample.paper.given { student.know(item, task.names.describe(item)) }
+  if drawn is [l, m] and geometry.crossing(l, m) is some(point) and sample.paper.covers(point) {
+    student.write(:point(point), :line(l), :line(m))
+  }
+
+  for line in sample.route {
+    var points = student.spellings.keys().filter(item => item is :point(p) and line.contains(p))
+    student.write(:line(line), points[points.size - 1], points[points.size - 2])
+    student.rng.shuffle(edit points)
+    student.write(:line(line), points[0], points[1])
+
+    for other in drawn {
+      if geometry.crossing(line, other) is some(point) and sample.paper.covers(point) {
+        student.write(:point(point), :line(line), :line(other))
+      }
+    }
+
+    drawn.push(line)
+  }
+
+  student.steps
+}
+
+// Deletes each step that the file can do without, from the last to the first.
+fn trimmed_by_hand(task: Challenge, take steps: List<Text>) -> Text {
+  for at in reverse 0..steps.size {
+    shorter = steps[..at] + steps[at + 1..]
+    rest = attempt.replay(task, shorter.join("\n")) catch _ { continue }
+    if rest.construction.reaches(task.goals) { steps = shorter }
+  }
+
+  steps.join("\n")
+}
+
+test "a student who deletes unused steps by hand ends with no fewer lines than check does" {
+  set_time_limit(120s)
+  for seed in 0..500 {
+    sample = random_sample(u64(3000 + seed), 2, 1, 8)
+    task = as_challenge(sample)
+    steps = repetitive_steps(sample, task, u64(seed))
+    student = attempt.replay(task, steps.join("\n"))
+    if Construction(task.paper).reaches(task.goals) { continue }
+
+    (table_text, some(kept)) = check(task, student).text.cut_text("contributed nothing:\n\n")
+      else panic("some steps are kept, and every line was drawn twice")
+    count = lines_in(task, kept)
+    expect count <= lines_in(task, trimmed_by_hand(task, steps))
+    expect count <= student.construction.trimmed(task.goals).line_count()
+
+    // The verdict and the remarks are about the same steps.
+    expect table_text.contains("\nGoal reached with {lines(count)},")
+    unremarked = table_text.lines().filter(row => row.contains(" = ") and not row.contains(" not"))
+    expect unremarked.map(row => row.words().get(1)) == kept.lines().map(row => row.words().first())
+  }
 }

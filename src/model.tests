@@ -5,7 +5,7 @@ import ./geometry { Line, Point }
 import ./helpers { at, joining }
 import ./paper { Item, Paper }
 
-fn known_points(paper: Paper, lines: [Line]) -> List<Point> {
+pub fn known_points(paper: Paper, lines: [Line]) -> List<Point> {
   var points = Set<Point>()
   for x in 0..=paper.width {
     for y in 0..=paper.height { points.add(at(x, y)) }
