@@ -26,7 +26,10 @@
 - A name begins with an ASCII letter, may go on with letters, digits, `_` and `'`, and is defined once.
 - A goal point counts only once it's marked. Lines that merely cross there aren't enough.
 - Replay stops at the first illegal step, and the attempt fails even if the goal had been reached.
-- Making a point or a line again is legal, and is removed as "nothing new".
+- Making a point or a line again is legal, and the repeat is removed as "nothing new". But if it's
+  shorter to keep just the steps that the goal's steps name, directly or through others, those are
+  kept instead, repeats or not. A goal, or a point that's written by its coordinates, comes from the
+  first step that made it.
 - Steps are removed only from an attempt that reaches the goal. Trimming follows the lines that the
   student named for each crossing. Finding another route is `shorten`'s job.
 - A hint treats the lines that the student has drawn as free, so it may not lead to a construction

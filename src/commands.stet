@@ -12,15 +12,21 @@ pub data Report { text: Text, is_success: Bool }
 pub fn check(challenge: Challenge, attempt: Attempt) -> Report {
   claim result.is_success == attempt.construction.reaches(challenge.goals)
 
-  work = attempt.construction
-  if not work.reaches(challenge.goals) {
+  if not attempt.construction.reaches(challenge.goals) {
     text = replay_table(attempt, _ => "") + missing_goals(challenge, attempt)
     return Report { text, is_success: false }
   }
 
-  kept = work.trimmed(challenge.goals)
+  kept = attempt.trimmed(challenge.goals)
+  kept_names = attempt.names_kept_in(kept)
   var text = replay_table(attempt, entry => {
-    if not entry.is_new { "nothing new" } else if kept.has(entry.made) { "" } else { "not needed" }
+    if kept_names.has(entry.name) {
+      ""
+    } else if entry.is_new {
+      "not needed"
+    } else {
+      "nothing new"
+    }
   })
 
   text.add("Goal reached with {lines(kept.line_count())}")
@@ -68,7 +74,7 @@ pub fn shorten(challenge: Challenge, attempt: Attempt, effort: Int) -> Report {
 
   // What's printed is a justified answer's verdict, and steps of just that answer's length.
   claim if result.is_success {
-    spec kept = attempt.construction.trimmed(challenge.goals)
+    spec kept = attempt.trimmed(challenge.goals)
     any answer: Answer {
       is_justified(answer, Construction(kept.paper), challenge.goals)
         and answer.construction() is some(best)
@@ -88,7 +94,7 @@ pub fn shorten(challenge: Challenge, attempt: Attempt, effort: Int) -> Report {
     return Report { text: missing_goals(challenge, attempt), is_success: false }
   }
 
-  kept = attempt.construction.trimmed(challenge.goals)
+  kept = attempt.trimmed(challenge.goals)
   answer = solver.shorten(kept, challenge.goals, effort)
   best = answer.construction() else panic("the student's construction is one answer")
   steps = if best.line_count() < kept.line_count() {
@@ -192,9 +198,10 @@ fn more_lines(count: Int) -> Text { count.with_noun("more line", "more lines") }
 
 // Writes the steps that were kept of an attempt. The names of the others are gone with them.
 fn in_students_names(kept: Construction, challenge: Challenge, attempt: Attempt) -> Text {
+  kept_names = attempt.names_kept_in(kept)
   var names = challenge.names
   for entry in attempt.entries {
-    if entry.is_new and kept.has(entry.made) { names.define(entry.name, entry.made) }
+    if kept_names.has(entry.name) { names.define(entry.name, entry.step.made()) }
   }
 
   transcript.write(kept.steps, names)
@@ -206,7 +213,7 @@ fn replay_table(attempt: Attempt, remark: fn(Entry) -> Text) -> Text {
   var rows = List<List<Text>>()
   for entry in attempt.entries {
     source = entry.source.replace("\t", " ")
-    rows.push(["{entry.line_number}", source, entry.made.exact_text(), remark(entry)])
+    rows.push(["{entry.line_number}", source, entry.step.made().exact_text(), remark(entry)])
   }
 
   unicode.format_table(rows, [:right]) + "\n"

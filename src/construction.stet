@@ -16,7 +16,7 @@ pub fn Step.made(self) -> Item {
   }
 }
 
-fn Step.inputs(self) -> (Item, Item) {
+pub fn Step.inputs(self) -> (Item, Item) {
   match self {
     :draw(_, p, q) => (:point(p), :point(q))
     :mark(_, l, m) => (:line(l), :line(m))
@@ -115,6 +115,8 @@ pub fn Construction.draw(edit self, p: Point, q: Point) -> Line {
     @has(:line(result)) and lies_on(p, result) and lies_on(q, result)
   }
 
+  claim every step in @steps[(old @steps).size..] { succeeds and step == :draw(result, p, q) }
+
   // An exact hit always counts, however the goal was written.
   claim every goal: Line {
     if succeeds and lies_on(p, goal) and lies_on(q, goal) { @has(:line(goal)) }
@@ -144,6 +146,8 @@ pub fn Construction.mark(edit self, l: Line, m: Line) -> Point {
     @has(:point(result)) and lies_on(result, l) and lies_on(result, m)
   }
 
+  claim every step in @steps[(old @steps).size..] { succeeds and step == :mark(result, l, m) }
+
   // An exact hit always counts, however the goal was written.
   claim every goal: Point {
     if (old self).has(:line(l))
@@ -169,6 +173,25 @@ pub fn Construction.mark(edit self, l: Line, m: Line) -> Point {
   if not @paper.covers(point) { fail Refusal.off_paper(point) }
   @add(:mark(point, l, m))
   point
+}
+
+// Takes a step that was legal in another construction.
+pub fn Construction.redo(edit self, step: Step) {
+  claim every each in @steps { (old @steps).has(each) or each == step }
+
+  made: Item = match step {
+    :draw(_, p, q) => :line(@draw(p, q))
+    :mark(_, l, m) => :point(@mark(l, m))
+  }
+
+  if made != step.made() { panic("a step always makes the same thing") }
+}
+
+// Each step makes a goal, or something that another step uses.
+pub spec fn wastes_nothing(steps: [Step], goals: [Item]) -> Bool {
+  every step in steps {
+    goals.has(step.made()) or any user in steps { is_input(step.made(), user) }
+  }
 }
 
 spec fn is_input(item: Item, step: Step) -> Bool {
@@ -225,10 +248,7 @@ pub fn Construction.trimmed(self, goals: [Item]) -> Construction {
     if @has(goal) { result.has(goal) }
   }
 
-  // Each step that's kept makes a goal, or something that another such step uses.
-  claim every step in result.steps {
-    goals.has(step.made()) or any user in result.steps { is_input(step.made(), user) }
-  }
+  claim wastes_nothing(result.steps, goals)
 
   needed = @needed_for(goals)
   var kept = Construction(@paper)

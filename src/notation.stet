@@ -30,7 +30,11 @@ const digits = ascii_set("0123456789")
 const name_bytes = ascii_set_where(c => c is 'a'..='z' | 'A'..='Z' | '0'..='9' | '_' | '\'')
 
 // One line of a file, which is read from left to right.
-pub type Statement { pub readonly line_number: Int, scanner: scan.Scanner }
+pub type Statement {
+  pub readonly line_number: Int,
+  scanner: scan.Scanner,
+  pub readonly names_used: List<Text> = [],  // of the points and lines that have been read
+}
 
 // Leaves out comments and blank lines.
 pub fn statements(text: Str) -> List<Statement> {
@@ -104,6 +108,7 @@ pub fn Statement.fraction(edit self) -> Fraction {
 fn Statement.named_item(edit self, names: Names, expected: Str) -> (Text, Item) {
   name = @name() else fail @mistake("expected {expected}")
   item = names.find(name) else fail @mistake("nothing is called {name} yet")
+  @names_used.push(name)
   (name, item)
 }
 

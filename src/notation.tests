@@ -4,7 +4,7 @@ fn read_point(text: Str) -> Point {
   var names = Names()
   names.define("A'", :point(at(1, 2)))
   names.define("l", :line(joining(at(0, 0), at(1, 1))))
-  var statement = statements(text)[0]
+  var statement = copy statements(text)[0]
   point = statement.point(names)
   statement.end()
   point
