@@ -212,6 +212,29 @@ test "solve doesn't say shortest if it couldn't search through a given point" wi
   })
 }
 
+test "no line is drawn for nothing beside a given line that's too large to search" with scenarios {
+  with_tool(() => {
+    // AB passes through the center.
+    figure = """
+      grid 1 1
+      A = (0, 1/100000000000000000000)
+      B = (1, 99999999999999999999/100000000000000000000)
+      AB = line A B
+      """
+    write_file("huge", "{figure}\ngoal point (1/2, 1/2)")
+    stdout = """
+      # The best found has 1 line, but a shorter one may exist.
+      # Some fractions were too large for the search.
+      l1 = line (1, 0) (0, 1)
+      P1 = cross AB l1
+
+      """
+    expect run_command("solve huge") == CommandResult { stdout }
+    expect run_command("hint huge -", input: "l = line (0, 1) (1, 0)")
+      == CommandResult { stdout: "# No more lines are needed. Next:\nP1 = cross AB l\n" }
+  })
+}
+
 test "shorten certifies a shortest answer in the student's own names" with scenarios {
   with_tool(() => {
     stdout = """
