@@ -84,7 +84,7 @@ pub fn Attempt.trimmed(self, goals: [Item]) -> Construction {
     @construction.steps.has(step) or any entry in @entries { entry.step == step }
   }
 
-  claim wastes_nothing(result.steps, goals)
+  claim wastes_nothing(result.steps, goals, [])
   claim result.line_count() <= @construction.trimmed(goals).line_count()
 
   first = @construction.trimmed(goals)

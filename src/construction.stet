@@ -187,10 +187,10 @@ pub fn Construction.redo(edit self, step: Step) {
   if made != step.made() { panic("a step always makes the same thing") }
 }
 
-// Each step makes a goal, or something that another step uses.
-pub spec fn wastes_nothing(steps: [Step], goals: [Item]) -> Bool {
+// Each step but those in `taken` makes a goal, or something that another step uses.
+pub spec fn wastes_nothing(steps: [Step], goals: [Item], taken: [Step]) -> Bool {
   every step in steps {
-    goals.has(step.made()) or any user in steps { is_input(step.made(), user) }
+    taken.has(step) or goals.has(step.made()) or any user in steps { is_input(step.made(), user) }
   }
 }
 
@@ -248,7 +248,7 @@ pub fn Construction.trimmed(self, goals: [Item]) -> Construction {
     if @has(goal) { result.has(goal) }
   }
 
-  claim wastes_nothing(result.steps, goals)
+  claim wastes_nothing(result.steps, goals, [])
 
   needed = @needed_for(goals)
   var kept = Construction(@paper)

@@ -1,7 +1,7 @@
 // Looks for the fewest further lines that reach the goals, by trying every way with one line, then
 // with two, and so on. What it finds is replayed under the rules before anyone sees it.
 import ./board { Board, Sheet, Stop }
-import ./construction { Construction, completes }
+import ./construction { Construction, completes, wastes_nothing }
 import ./geometry { Line, Point }
 import ./paper { Item }
 
@@ -29,6 +29,7 @@ pub spec fn is_out_of_reach(start: Construction, goals: [Item]) -> Bool {
 
 pub fn search(start: Construction, goals: [Item], effort: Int, max_lines: Int? = none) -> Findings {
   claim if result.outcome is :found(work, _) { completes(work, start, goals) }
+  claim if result.outcome is :found(work, _) { wastes_nothing(work.steps, goals, start.steps) }
 
   // Nothing is missed, whatever the effort. src/proofs/ways.stet has the heart of the argument.
   claim takes_at_least(start.line_count() + result.at_least, start, goals)
@@ -179,6 +180,7 @@ fn Explorer.aim(edit self, lines_left: Int, first: Size) -> Bool {
 // Draws a line through each pair of points, and marks those points and the goals as they're needed.
 fn replay(start: Construction, pairs: [(Point, Point)], goals: [Item]) -> Construction {
   claim completes(result, start, goals)
+  claim wastes_nothing(result.steps, goals, start.steps)
 
   var work = start
   {

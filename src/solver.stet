@@ -1,6 +1,6 @@
 // Decides what may be said of a construction's length, from what the search has ruled out.
 import ./board { Stop }
-import ./construction { Construction, completes }
+import ./construction { Construction, completes, wastes_nothing }
 import ./paper { Item }
 import ./search { Findings, is_out_of_reach, takes_at_least }
 
@@ -36,6 +36,9 @@ pub spec fn is_justified(answer: Answer, start: Construction, goals: [Item]) -> 
 pub fn solve(start: Construction, goals: [Item], effort: Int) -> Answer {
   claim is_justified(result, start, goals)
 
+  // Nobody is asked to draw a line for nothing, even by an answer that may not be the shortest.
+  claim if result.construction() is some(work) { wastes_nothing(work.steps, goals, start.steps) }
+
   improve(start, goals, none, effort)
 }
 
@@ -48,6 +51,9 @@ pub fn shorten(known: Construction, goals: [Item], effort: Int) -> Answer {
     and identical(work.paper, known.paper)
     and work.line_count() <= known.line_count()
   claim is_justified(result, Construction(known.paper), goals)
+  claim if result.construction() is some(work) and work.line_count() < known.line_count() {
+    wastes_nothing(work.steps, goals, [])
+  }
 
   // No student can ever beat a construction that was called shortest.
   claim every rival: Construction {
@@ -64,6 +70,11 @@ fn improve(start: Construction, goals: [Item], known: Construction?, effort: Int
   claim is_justified(result, start, goals)
   claim if known is some(work) {
     result.construction() is some(best) and best.line_count() <= work.line_count()
+  }
+
+  claim if result.construction() is some(best) {
+    wastes_nothing(best.steps, goals, start.steps)
+      or (known is some(work) and best.line_count() == work.line_count())
   }
 
   // Goals that are too hard together are often easy one by one, which gives a length to beat.
@@ -87,6 +98,7 @@ fn shorter(first: Construction?, second: Construction?) -> Construction? {
 // Reaches each goal in turn, by the fewest lines from where the last one left off.
 fn one_by_one(start: Construction, goals: [Item], effort: Int) -> Construction? {
   claim if result is some(work) { completes(work, start, goals) }
+  claim if result is some(work) { wastes_nothing(work.steps, goals, start.steps) }
 
   var work = start, effort_left = effort
   for goal in goals {
