@@ -250,11 +250,28 @@ pub fn Construction.trimmed(self, goals: [Item]) -> Construction {
 
   claim wastes_nothing(result.steps, goals, [])
 
+  @trimmed_after(Construction(@paper), goals)
+}
+
+// Like `trimmed`, but keeps all of `start`, which this construction goes on from.
+pub fn Construction.trimmed_after(self, start: Construction, goals: [Item]) -> Construction {
+  proved require identical(start.paper, @paper) and start.steps.is_prefix_of(@steps)
+  claim identical(result.paper, @paper) and start.steps.is_prefix_of(result.steps)
+  claim every step in result.steps { @steps.has(step) }
+  claim every goal in goals {
+    if @has(goal) { result.has(goal) }
+  }
+
+  claim wastes_nothing(result.steps, goals, start.steps)
+
   needed = @needed_for(goals)
-  var kept = Construction(@paper)
+  var kept = start
   for at, step in @steps {
-    invariant identical(kept.paper, @paper)
-    invariant every each in kept.steps { @steps[..at].has(each) and needed.has(each.made()) }
+    invariant identical(kept.paper, @paper) and start.steps.is_prefix_of(kept.steps)
+    invariant every each in kept.steps {
+      start.steps.has(each) or (@steps[..at].has(each) and needed.has(each.made()))
+    }
+
     invariant every i in 0..at {
       if needed.has(@steps[i].made()) { kept.steps.has(@steps[i]) }
     }
@@ -263,7 +280,7 @@ pub fn Construction.trimmed(self, goals: [Item]) -> Construction {
       if needed.has(@steps[i].made()) { is_available(@steps[i].made(), @paper, kept.steps) }
     }
 
-    if not needed.has(step.made()) { continue }
+    if at < start.steps.size or not needed.has(step.made()) { continue }
     prove is_legal(step, @paper, @steps[..at])
     prove is_available(step.inputs().0, @paper, @steps[..at])
     prove is_available(step.inputs().1, @paper, @steps[..at])

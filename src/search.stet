@@ -197,8 +197,11 @@ fn replay(start: Construction, pairs: [(Point, Point)], goals: [Item]) -> Constr
     panic("the search proposed an illegal step")
   }
 
-  if not work.reaches(goals) { panic("the search missed a goal") }
-  work
+  // A crossing may have been marked with a line that was too large for the board, which leaves one
+  // of the search's own lines unused.
+  kept = work.trimmed_after(start, goals)
+  if not kept.reaches(goals) { panic("the search missed a goal") }
+  kept
 }
 
 fn mark_if_new(edit work: Construction, point: Point) {
