@@ -142,6 +142,21 @@ test "a line that only nearly passes through the goal's points is refused" with 
   })
 }
 
+test "a very long step doesn't push the other rows aside" with scenarios {
+  with_tool(() => {
+    zeros = "0".repeat(1000)
+    write_file("diagonal", "grid 1 1\ngoal line (0, 0) (1, 1)")
+    steps = "l = line (0, 0) (1{zeros}/1{zeros}, 1)\nm = line (0, 1) (1, 0)\nP = cross l m"
+    rows = """
+      1  l = line (0, 0) (1{zeros}/1{zeros}, 1)  x - y = 0
+      2  m = line (0, 1) (1, 0)  x + y = 1   not needed
+      3  P = cross l m           (1/2, 1/2)  not needed
+
+      """
+    expect run_command("check diagonal -", input: steps).stdout.starts_with(rows)
+  })
+}
+
 test "an exact hit counts, however long the fractions that it's written in" with scenarios {
   with_tool(() => {
     zeros = "0".repeat(each(0, 18, 19, 40))
