@@ -1,5 +1,6 @@
 // Whatever a command prints as steps is read back, and held to the rules and to the plain model.
 import random
+import ./challenge
 import ./geometry
 import ./model { Sample, fewest_lines, random_sample }
 import ./notation { Names }
@@ -165,4 +166,27 @@ test "a student who deletes unused steps by hand ends with no fewer lines than c
     unremarked = table_text.lines().filter(row => row.contains(" = ") and not row.contains(" not"))
     expect unremarked.map(row => row.words().get(1)) == kept.lines().map(row => row.words().first())
   }
+}
+
+// What one step of a file has too much of.
+type Excess = letters | spaces | digits_written | digits_made
+
+test "however long one step is, each short step adds only a short row" (excess: Excess, size: u8) {
+  long = 1000 + Int(size)
+  zeros = "0".repeat(long)
+  task =
+    challenge.parse("grid 2 2\nA = (1/1{zeros}, 2)\ngoal line (0, 0) {each("(1, 2)", "(2, 1)")}")
+  first = match excess {
+    :letters => "{"w".repeat(long)} = line (0, 0) (1, 1)\n"
+    :spaces => "w = line (0, 0){" ".repeat(long)}(1, 1)\n"
+    :digits_written => "w = line (0, 0) (1{zeros}/1{zeros}, 1)\n"
+    :digits_made => "w = line (0, 0) A\n"
+  }
+
+  sizes = [1, 21].map(count => {
+    rest = List.filled_by(count, at => "l{at} = line (0, 0) (1, 2)\n").join("")
+    check(task, attempt.replay(task, first + rest)).text.size
+  })
+
+  expect sizes[1] - sizes[0] <= 20 * 100
 }
