@@ -30,6 +30,7 @@
   shorter to keep just the steps that the goal's steps name, directly or through others, those are
   kept instead, repeats or not. A goal, or a point that's written by its coordinates, comes from the
   first step that made it.
+- In `check`'s table, a step or a result of over 80 characters sticks out of its column.
 - Steps are removed only from an attempt that reaches the goal. Trimming follows the lines that the
   student named for each crossing. Finding another route is `shorten`'s job.
 - A hint treats the lines that the student has drawn as free, so it may not lead to a construction

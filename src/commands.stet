@@ -1,5 +1,5 @@
 // What each command says. Nothing here reads or prints.
-import unicode
+import printf
 import ./attempt { Attempt, Entry }
 import ./board { Stop }
 import ./challenge { Challenge }
@@ -212,11 +212,28 @@ fn replay_table(attempt: Attempt, remark: fn(Entry) -> Text) -> Text {
   if attempt.entries.is_empty() { return "" }
   var rows = List<List<Text>>()
   for entry in attempt.entries {
-    source = entry.source.replace("\t", " ")
+    source = printf.replace_control_chars(entry.source.replace("\t", " "))
     rows.push(["{entry.line_number}", source, entry.step.made().exact_text(), remark(entry)])
   }
 
-  unicode.format_table(rows, [:right]) + "\n"
+  widths = List.filled_by(3, column => column_width(rows, column))
+  var text = ""
+  for row in rows {
+    cells = [
+      row[0].pad_start(widths[0]),
+      row[1].pad_end(widths[1]),
+      row[2].pad_end(widths[2]),
+      row[3],
+    ]
+    text.add("{cells.join("  ").trim_end()}\n")
+  }
+
+  text + "\n"
+}
+
+// A cell that's wider than a terminal sticks out, so that the other rows needn't be as long.
+fn column_width(rows: [List<Text>], column: Size) -> Size {
+  rows.map(row => row[column].char_count()).filter(width => width <= 80).max() else 0
 }
 
 fn missing_goals(challenge: Challenge, attempt: Attempt) -> Text {

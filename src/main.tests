@@ -157,6 +157,13 @@ test "a very long step doesn't push the other rows aside" with scenarios {
   })
 }
 
+test "a control character in a step doesn't reach the terminal" with scenarios {
+  with_tool(() => {
+    expect run_command("check thirds -", input: "l = line\tA\r(1, 0)").stdout
+      .starts_with("1  l = line A\u{FFFD}(1, 0)  x + y = 1\n")
+  })
+}
+
 test "an exact hit counts, however long the fractions that it's written in" with scenarios {
   with_tool(() => {
     zeros = "0".repeat(each(0, 18, 19, 40))
