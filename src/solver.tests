@@ -23,6 +23,26 @@ test "a construction that's made one goal at a time is improved on" {
   expect together.line_count() < separate.line_count()
 }
 
+// Returns what a search finds, and the effort that it takes.
+fn found_with_effort(start: Construction, goals: [Item]) -> (Construction, Int) {
+  :found(work, left) = search.search(start, goals, 1_000_000).outcome else panic("it's found")
+  (work, 1_000_000 - left)
+}
+
+test "the searches for one answer share one effort" {
+  task = challenge.parse(pair)
+  start = Construction(task.paper)
+  (halfway, first) = found_with_effort(start, task.goals[..1])
+  (_, second) = found_with_effort(halfway, task.goals[1..])
+  expect one_by_one(start, task.goals, first + second) is not none
+  expect one_by_one(start, task.goals, first + second - 1) is none
+
+  // A quarter is set aside for the goals one by one.
+  (_, together) = found_with_effort(start, task.goals)
+  expect answer_for(pair, together * 4 / 3 + 1) is :shortest(_)
+  expect answer_for(pair, together * 4 / 3 - 2) is not :shortest(_)
+}
+
 test "at no effort is a longer construction called shortest" {
   fewest = answer_for(pair, 1_000_000).construction()?.line_count() else panic("it's found")
   var has_doubted = false, effort = 1
