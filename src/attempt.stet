@@ -28,6 +28,9 @@ pub fn Attempt.new(challenge: Challenge) -> Attempt {
 pub fn replay(challenge: Challenge, text: Str) -> Attempt {
   claim if succeeds { identical(result.construction.paper, challenge.paper) }
 
+  // No step is passed over, however long the file is, and whether or not it's legal.
+  claim if succeeds { result.entries.size == notation.statements(text).size }
+
   var attempt = Attempt(challenge)
   var statements = notation.statements(text)
   for edit statement in statements { attempt.play(edit statement) }
@@ -35,6 +38,8 @@ pub fn replay(challenge: Challenge, text: Str) -> Attempt {
 }
 
 fn Attempt.play(edit self, edit statement: Statement) {
+  claim if succeeds { @entries.size == old @entries.size + 1 }
+
   line_number = statement.line_number
   name = statement.new_name(@names)
   steps_before = @construction.steps.size

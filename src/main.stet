@@ -50,6 +50,16 @@ fn read_attempt(task: Challenge, file: cli.FileOrDash) -> Attempt {
 }
 
 fn run(command: Command) -> Report {
+  // The report is that of the command that was asked for.
+  claim if succeeds {
+    match command {
+      :check(_, _) => commands.check returned result
+      :hint(_, _, _) => commands.hint returned result
+      :shorten(_, _, _) => commands.shorten returned result
+      :solve(_, _) => commands.solve returned result
+    }
+  }
+
   match command {
     :check(challenge_file, steps_file) => {
       task = read_challenge(challenge_file)
@@ -74,6 +84,9 @@ fn main() -> u8 {
   claim every run(_) returned report {
     result == 3 or (io.printed() == report.text and result == if report.is_success { 0 } else { 1 })
   }
+
+  // An illegal step, or a file that can't be understood, is never a success.
+  claim if run called and result == 0 { run returned _ }
 
   command = cli.read<Command>("ruler") catch e { return cli.report(e) }
   report = run(command) catch e {

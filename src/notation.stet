@@ -38,6 +38,8 @@ pub type Statement {
 
 // Leaves out comments and blank lines.
 pub fn statements(text: Str) -> List<Statement> {
+  claim result.size == text.lines().count(line => not line.cut('#').0.trim().is_empty())
+
   var found = List<Statement>()
   for at, line in text.lines() {
     content = line.cut('#').0.trim()
