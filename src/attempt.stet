@@ -38,7 +38,9 @@ pub fn replay(challenge: Challenge, text: Str) -> Attempt {
 }
 
 fn Attempt.play(edit self, edit statement: Statement) {
-  claim if succeeds { @entries.size == old @entries.size + 1 }
+  claim if succeeds {
+    @entries.size == old @entries.size + 1 and Attempt.make returned _
+  }
 
   line_number = statement.line_number
   name = statement.new_name(@names)
@@ -58,6 +60,8 @@ fn Attempt.play(edit self, edit statement: Statement) {
 }
 
 fn Attempt.make(edit self, edit statement: Statement) -> Step {
+  claim if succeeds { Construction.draw returned _ or Construction.mark returned _ }
+
   if statement.eat("line") {
     p = statement.point(@names)
     q = statement.point(@names)

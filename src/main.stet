@@ -60,6 +60,11 @@ fn run(command: Command) -> Report {
     }
   }
 
+  // A hint is about the student's own steps, if there are any.
+  claim before commands.hint(_, so_far, _) {
+    command is :hint(_, none, _) or read_attempt returned so_far
+  }
+
   match command {
     :check(challenge_file, steps_file) => {
       task = read_challenge(challenge_file)
