@@ -8,6 +8,15 @@
   is on the paper. "Shortest" means shortest on this sheet.
 - **What makes a construction shorter?** Fewer lines drawn. Marking a crossing is free, and so is
   the given figure.
+- **If a student makes a goal twice, which way counts?** The first, even if the second is shorter.
+  The alternative is to search among the student's own steps, and `shorten` already searches.
+- **Should a goal line that misses the paper be refused?** It's accepted, and the search spends its
+  effort and says that a way "may exist". A goal point that's off the paper is refused as a mistake.
+- **Should `check` give up on enormous fractions?** It has no limit. Steps that are chosen for it can
+  double the digits every six steps, so 110 steps take a second, and 170 would take days. That
+  matters only if files from strangers are checked unattended.
+- **Should `--effort` bound time?** It counts operations, and one on long fractions takes up to 15
+  times as long. Charging more for those would make the search give up sooner on such challenges.
 
 ## Rules that must always hold
 1. Every line passes through two different points that were already available.
@@ -24,6 +33,8 @@
   or given points, and runs across the whole sheet, so a given segment never needs extending.
 - Numbers are whole or fractions, of any length. A decimal such as 0.333 is refused.
 - A name begins with an ASCII letter, may go on with letters, digits, `_` and `'`, and is defined once.
+  Nothing in a challenge can be called `goal`.
+- A line of a file ends with LF or CR LF.
 - A goal point counts only once it's marked. Lines that merely cross there aren't enough.
 - Replay stops at the first illegal step, and the attempt fails even if the goal had been reached.
 - Making a point or a line again is legal, and the repeat is removed as "nothing new". But if it's
@@ -36,5 +47,7 @@
 - A hint treats the lines that the student has drawn as free, so it may not lead to a construction
   that's shortest from a blank sheet.
 - The search holds at most 5 million points and lines, whose numbers in lowest terms are at most
-  2^62. Beyond either, it says so and rules out nothing further. `check` has neither limit.
+  2^62. Beyond either, it rules out nothing further. It goes on looking without the numbers that are
+  too large, so it may then stop for effort or memory, and give only that reason. More effort could
+  find a way, but wouldn't rule out more. `check` has neither limit.
 - The same files and effort give the same answer on every machine.
