@@ -1,22 +1,7 @@
 # Notes
 
 ## Open questions about the spec
-- **Do the paper's printed lines count as drawn?** The spec speaks only of lines that are drawn
-  through known points. So the grid's points are known from the start, and its lines aren't,
-  unless the challenge says `ruled`.
-- **May lines cross off the paper?** A student couldn't mark that point, so it's refused. The edge
-  is on the paper. "Shortest" means shortest on this sheet.
-- **What makes a construction shorter?** Fewer lines drawn. Marking a crossing is free, and so is
-  the given figure.
-- **If a student makes a goal twice, which way counts?** The first, even if the second is shorter.
-  The alternative is to search among the student's own steps, and `shorten` already searches.
-- **Should a goal line that misses the paper be refused?** It's accepted, and the search spends its
-  effort and says that a way "may exist". A goal point that's off the paper is refused as a mistake.
-- **Should `check` give up on enormous fractions?** It has no limit. Steps that are chosen for it can
-  double the digits every six steps, so 110 steps take a second, and 170 would take days. That
-  matters only if files from strangers are checked unattended.
-- **Should `--effort` bound time?** It counts operations, and one on long fractions takes up to 15
-  times as long. Charging more for those would make the search give up sooner on such challenges.
+None.
 
 ## Rules that must always hold
 1. Every line passes through two different points that were already available.
@@ -26,17 +11,30 @@
 5. A hint or a solution obeys the same rules as a student, and leads to the goal.
 6. A construction is called shortest only when all shorter ones have been ruled out. Likewise,
    "can't be reached", "and no fewer" and "at least" are said only when they're true.
+7. A goal line is refused exactly when it has fewer than two points on the paper, however narrowly
+   and however long its fractions are.
+8. No goal line that a student could draw is ever refused.
 
 ## Other rules that a user would notice
 - A grid has 1 to 60 squares each way, and `divide` takes 2 to 1,000 parts.
+- The grid's points are known from the start. The paper's printed lines count as drawn only with
+  `ruled`.
+- The edge is on the paper. A crossing off the paper is refused, and "shortest" means shortest on
+  this sheet.
+- Length is the number of lines drawn. Marking a crossing is free, and so is the given figure.
 - Given points and goal points have to be on the paper. A given line passes through two grid points
   or given points, and runs across the whole sheet, so a given segment never needs extending.
+- A goal line, parallel or perpendicular that "misses the paper" or "only touches a corner of the
+  paper" is a mistake in the challenge. One along an edge is accepted, and so is one that cuts off a
+  corner, however small the piece. The points that describe it may lie off the paper.
+- One mistake refuses the whole challenge, in every command. Of several, the first is reported.
 - Numbers are whole or fractions, of any length. A decimal such as 0.333 is refused.
 - A name begins with an ASCII letter, may go on with letters, digits, `_` and `'`, and is defined once.
   Nothing in a challenge can be called `goal`.
 - A line of a file ends with LF or CR LF.
 - A goal point counts only once it's marked. Lines that merely cross there aren't enough.
 - Replay stops at the first illegal step, and the attempt fails even if the goal had been reached.
+- If a student makes a goal twice, the first way counts, even if the second is shorter.
 - Making a point or a line again is legal, and the repeat is removed as "nothing new". But if it's
   shorter to keep just the steps that the goal's steps name, directly or through others, those are
   kept instead, repeats or not. A goal, or a point that's written by its coordinates, comes from the
@@ -50,4 +48,7 @@
   2^62. Beyond either, it rules out nothing further. It goes on looking without the numbers that are
   too large, so it may then stop for effort or memory, and give only that reason. More effort could
   find a way, but wouldn't rule out more. `check` has neither limit.
+- `check` has no limit on the size of fractions. Steps that are chosen for it can double the digits
+  every six steps, so 110 steps take a second, and 170 would take days.
+- `--effort` counts operations, and doesn't bound time.
 - The same files and effort give the same answer on every machine.
