@@ -136,7 +136,17 @@ pub fn crossing(l: Line, m: Line) -> Point? {
 pub fn Line.contains(self, point: Point) -> Bool {
   claim result == lies_on(point, self)
 
-  @a.mul(point.x).add(@b.mul(point.y)).add(@c.mul(point.w)).is_zero()
+  @side_of(point) == 0
+}
+
+// Returns 0 for a point on the line, 1 for those on one side of it and -1 for those on the other.
+pub fn Line.side_of(self, point: Point) -> Int {
+  claim result
+    == (
+      @a.value() * point.x.value() + @b.value() * point.y.value() + @c.value() * point.w.value()
+    ).sign()
+
+  @a.mul(point.x).add(@b.mul(point.y)).add(@c.mul(point.w)).sign()
 }
 
 // Returns the point that's `share` of the way from p to q, which is (1 - share) p + share q.

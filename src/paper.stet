@@ -40,6 +40,26 @@ pub fn Paper.covers(self, point: Point) -> Bool {
     and is_between_zero_and(point.w.mul_int(@height), point.y)
 }
 
+// The part of a line that's on the paper.
+pub type Overlap = nothing | corner | segment
+
+pub fn Paper.overlap(self, line: Line) -> Overlap {
+  sides = [
+    line.side_of(Point.whole(0, 0)),
+    line.side_of(Point.whole(@width, 0)),
+    line.side_of(Point.whole(0, @height)),
+    line.side_of(Point.whole(@width, @height)),
+  ]
+  if sides.has(1) and sides.has(-1) { return :segment }
+
+  // No two corners are on opposite sides, so the line can meet only the edge.
+  match sides.count(side => side == 0) {
+    0 => :nothing
+    1 => :corner
+    else => :segment
+  }
+}
+
 // Returns true for the given figure and for the grid's points.
 pub fn Paper.has(self, item: Item) -> Bool {
   claim result
