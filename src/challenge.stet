@@ -91,6 +91,17 @@ fn Challenge.on_paper(self, point: Point, statement: Statement) -> Item {
   :point(point)
 }
 
+// Nobody could draw a line that has fewer than two points on the paper.
+fn Challenge.across_paper(self, line: Line, statement: Statement) -> Item {
+  fault = match @paper.overlap(line) {
+    :segment => return :line(line)
+    :corner => "only touches a corner of the paper"
+    :nothing => "misses the paper"
+  }
+
+  fail statement.mistake("the line {line.equation()} {fault}")
+}
+
 fn joined(p: Point, q: Point, statement: Statement) -> Line {
   geometry.line_through(p, q) else fail statement.mistake("a line needs two different points")
 }
@@ -104,19 +115,24 @@ fn Challenge.read_goal(self, edit statement: Statement) -> List<Item> {
     return [@on_paper(@read_goal_point(edit statement), statement)]
   }
 
+  [@across_paper(@read_goal_line(edit statement), statement)]
+}
+
+// Reads `line A B`, `parallel to AB through C` or `perpendicular to AB through C`.
+fn Challenge.read_goal_line(self, edit statement: Statement) -> Line {
   if statement.eat("line") {
     p = statement.point(@names)
-    return [:line(joined(p, statement.point(@names), statement))]
+    return joined(p, statement.point(@names), statement)
   }
 
   if statement.eat("parallel") {
     (line, point) = @read_line_and_point(edit statement)
-    return [:line(line.parallel_through(point))]
+    return line.parallel_through(point)
   }
 
   if statement.eat("perpendicular") {
     (line, point) = @read_line_and_point(edit statement)
-    return [:line(line.perpendicular_through(point))]
+    return line.perpendicular_through(point)
   }
 
   fail statement.mistake("expected `point`, `divide`, `line`, `parallel` or `perpendicular`")

@@ -60,3 +60,52 @@ test "a challenge that makes no sense says why" {
   expect complaint(figure + "goal divide A B 3") == "6: expected `into`"
   expect complaint(figure + "goal circle A B").starts_with("6: expected `point`, `divide`")
 }
+
+test "each kind of goal line is refused if it misses the paper or only touches a corner" {
+  expect complaint(figure + "goal line (10, 0) (0, 10)")
+    == "6: the line x + y = 10 misses the paper"
+  expect complaint(figure + "goal line A (3, -2)")
+    == "6: the line 2x + 3y = 0 only touches a corner of the paper"
+  expect complaint(figure + "goal parallel to AB through (0, 4)")
+    == "6: the line x - 4y = -16 misses the paper"
+  expect complaint(figure + "goal parallel to AB through (8, 1)")
+    == "6: the line x - 4y = 4 only touches a corner of the paper"
+  expect complaint(figure + "goal perpendicular to AB through (5, 0)")
+    == "6: the line 4x + y = 20 misses the paper"
+  expect complaint(figure + "goal perpendicular to AB through A")
+    == "6: the line 4x + y = 0 only touches a corner of the paper"
+}
+
+test "a goal line may run along an edge, and be described by points that are off the paper" {
+  expect goals_of("goal line (-1, 0) (5, 0)\ngoal line (-2, 3) (9, 3)") == "y = 0; y = 3"
+  expect goals_of("goal line (0, 4) (0, 5)\ngoal line (4, -1) (4, -2)") == "x = 0; x = 4"
+  expect goals_of("goal parallel to AB through (8, 3)") == "x - 4y = -4"
+  expect goals_of("goal perpendicular to AB through (2, -4)") == "4x + y = 4"
+}
+
+test "a hair decides whether a goal line is refused, at each corner of each sheet" {
+  (width, height) = (each(1, 4, 60), each(1, 3, 60))
+  (x, y) = (each(0, width), each(0, height))
+  scale = Integer.from_int(10).pow(each(1, 18, 19, 400))
+
+  // The goal slopes so as to cut off the corner (x, y), and passes just inside, on or outside it.
+  kind = if (x == 0) == (y == 0) { "perpendicular" } else { "parallel" }
+  inward = if x == 0 { 1 } else { -1 }
+  [inside, touching, outside] = [inward, 0, -inward].map(hair => {
+    point = "({scale.mul_int(x).add_int(hair)}/{scale}, {y})"
+    complaint("grid {width} {height}\nd = line (0, 0) (1, 1)\ngoal {kind} to d through {point}")
+  }) else panic("there are three")
+
+  expect inside == "none"
+  expect touching.ends_with(" only touches a corner of the paper")
+  expect outside.ends_with(" misses the paper")
+}
+
+test "one bad goal line refuses the challenge, and the first mistake is the one reported" {
+  (good, missing) = ("goal point C\n", "goal line (5, 0) (5, 1)\n")
+  expect complaint(figure + good + missing + good) == "7: the line x = 5 misses the paper"
+  expect complaint(figure + missing + "D = (5, 1)") == "6: the line x = 5 misses the paper"
+  expect complaint(figure + "D = (5, 1)\n" + missing) == "6: (5, 1) is off the paper"
+  expect complaint(figure + missing + "goal line A (1, -1)") == "6: the line x = 5 misses the paper"
+  expect complaint(figure + "goal line (5, 0) (5, 1) A") == "6: the line x = 5 misses the paper"
+}

@@ -378,6 +378,53 @@ test "a file that can't be read or understood exits with 2" with scenarios {
   })
 }
 
+test "every command refuses a goal line that can't be drawn on the paper" with scenarios {
+  command = each("check task -", "hint task", "hint task -", "shorten task -", "solve task")
+  (task, message) = each(
+    (
+      "grid 4 3\nA = (0, 0)\nB = (4, 1)\nC = (1, 3)\nBC = line B C\ngoal parallel to BC through A\n",
+      "task:6: the line 2x + 3y = 0 only touches a corner of the paper",
+    ),
+    ("grid 3 3\ngoal line (10, 0) (0, 10)\n", "task:2: the line x + y = 10 misses the paper"),
+    (
+      "grid 4 3\nd = line (0, 0) (4, 3)\ngoal point (2, 3/2)\ngoal perpendicular to d through (4, 3)\n",
+      "task:4: the line 4x + 3y = 25 only touches a corner of the paper",
+    ),
+    (
+      "grid 1 1\ngoal line (0, 1000000000000000000000001/1000000000000000000000000) (1, 2)\n",
+      "task:2: the line 999999999999999999999999x - 1000000000000000000000000y = -1000000000000000000000001 misses the paper",
+    ),
+  )
+  with_tool(() => {
+    write_file("task", task)
+    expect run_command(command, input: "l = line (0, 0) (1, 1)\n") == refused(message)
+  })
+}
+
+test "a goal line that cuts off a corner is accepted, however small the piece" with scenarios {
+  with_tool(() => {
+    huge = "1{"0".repeat(24)}"
+    write_file("sliver", "grid 1 1\ngoal line (0, 1/{huge}) (1/{huge}, 0)\n")
+    stdout = "Goal not reached. Still missing:\n  the line {huge}x + {huge}y = 1\n"
+    expect run_command("check sliver -", input: "") == CommandResult { exit_code: 1, stdout }
+  })
+}
+
+test "a goal line along an edge, or from a corner inward, can be drawn" with scenarios {
+  with_tool(() => {
+    write_file("edge", "grid 4 3\ngoal line (-2, 3) (9, 3)\ngoal line (-1, -1) (0, 0)\n")
+    stdout = """
+      1  t = line (0, 3) (4, 3)  y = 3
+      2  d = line (0, 0) (1, 1)  x - y = 0
+
+      Goal reached with 2 lines.
+
+      """
+    expect run_command("check edge -", input: "t = line (0, 3) (4, 3)\nd = line (0, 0) (1, 1)\n")
+      == CommandResult { stdout }
+  })
+}
+
 // Changes one byte of a valid file, or cuts the file off there.
 fn damaged(file: [u8], position: u16, new_byte: u8?) -> Text {
   var bytes = copy file

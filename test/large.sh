@@ -28,6 +28,19 @@ expect 1 'No way to the goal was found, but one may exist' hint most
 printf 'grid 60 60\ngoal divide (1/1009, 1/1013) (60, 1/1019) into 1000\n' > crowded
 expect 1 'The search met more points and lines than it can hold' solve crowded
 
+# On the largest grid, the 100,000th decimal place decides whether a goal line meets the paper.
+zeros=$(printf '%099999d' 0)
+nines=$(echo "$zeros" | tr 0 9)
+printf 'grid 60 60\ngoal line (59%s9/1%s0, 60) (61, 59)\n' "$nines" "$zeros" > inside
+printf 'grid 60 60\ngoal line (60%s1/1%s0, 60) (61, 59)\n' "$zeros" "$zeros" > outside
+expect 1 'Goal not reached' check inside /dev/null
+code=0
+"$PROGRAM" solve outside > out 2> err || code=$?
+if [ "$code" != 2 ] || [ -s out ] || ! grep -q '^ruler: outside:2: .* misses the paper$' err; then
+  echo "solve outside: expected a refusal, but got $code: $(tail -c 500 err)"
+  exit 1
+fi
+
 # 100,000 steps that lead nowhere are removed.
 printf 'grid 60 60\ngoal line (0, 0) (60, 59)\n' > diagonal
 awk 'BEGIN {
