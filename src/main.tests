@@ -107,6 +107,42 @@ test "a dead end is removed even if it made a line that the student then drew ag
   })
 }
 
+test "if a goal is made twice, the first way counts, though the second is shorter" with scenarios {
+  with_tool(() => {
+    write_file("center", "grid 2 2\ngoal point (1/2, 1/2)\n")
+    first_way = """
+      a = line (0, 0) (2, 1)
+      b = line (0, 1) (2, 0)
+      P = cross a b
+      c = line (1, 0) (2, 1)
+      d = line (1, 1) (2, 0)
+      Q = cross c d
+      e = line P Q
+      f = line (0, 0) (1, 1)
+      M = cross e f
+
+      """
+    report = """
+       1  a = line (0, 0) (2, 1)  x - 2y = 0
+       2  b = line (0, 1) (2, 0)  x + 2y = 2
+       3  P = cross a b           (1, 1/2)
+       4  c = line (1, 0) (2, 1)  x - y = 1
+       5  d = line (1, 1) (2, 0)  x + y = 2
+       6  Q = cross c d           (3/2, 1/2)
+       7  e = line P Q            2y = 1
+       8  f = line (0, 0) (1, 1)  x - y = 0
+       9  M = cross e f           (1/2, 1/2)
+      10  g = line (0, 1) (1, 0)  x + y = 1   not needed
+      11  N = cross f g           (1/2, 1/2)  nothing new
+
+      Goal reached with 6 lines, after removing 2 steps that contributed nothing:
+      """
+    steps = "{first_way}g = line (0, 1) (1, 0)\nN = cross f g\n"
+    expect run_command("check center -", input: steps)
+      == CommandResult { stdout: "{report}\n\n{first_way}" }
+  })
+}
+
 test "check refuses a near miss, and a crossing that isn't marked" with scenarios {
   with_tool(() => {
     steps = "b = line (1, 0) (2, 3)\nP = cross b AB\ne = line (2, 3) (3, 1)"
