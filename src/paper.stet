@@ -2,6 +2,8 @@
 import big { Integer }
 import ./geometry { Line, Point }
 
+part proofs/paper
+
 // The search starts from every pair of grid points. 60 squares fill a page of 5 mm paper.
 pub const max_squares = 60
 
@@ -40,24 +42,61 @@ pub fn Paper.covers(self, point: Point) -> Bool {
     and is_between_zero_and(point.w.mul_int(@height), point.y)
 }
 
+// The point (x/w, y/w), for claims that some point exists. It needn't be in lowest terms.
+pub spec data Place { x: Int, y: Int, w: Int }
+
+// The place is on both the paper and the line.
+pub spec fn Paper.meets_at(self, line: Line, place: Place) -> Bool {
+  place.w > 0
+    and 0 <= place.x <= @width * place.w
+    and 0 <= place.y <= @height * place.w
+    and line.a.value() * place.x + line.b.value() * place.y + line.c.value() * place.w == 0
+}
+
+pub spec fn are_apart(p: Place, q: Place) -> Bool {
+  p.x * q.w != q.x * p.w or p.y * q.w != q.y * p.w
+}
+
+pub spec fn Paper.has_two_points_of(self, line: Line) -> Bool {
+  any p: Place {
+    any q: Place {
+      @meets_at(line, p) and @meets_at(line, q) and are_apart(p, q)
+    }
+  }
+}
+
+spec fn Paper.is_corner(self, place: Place) -> Bool {
+  (place.x == 0 or place.x == @width * place.w) and (place.y == 0 or place.y == @height * place.w)
+}
+
 // The part of a line that's on the paper.
 pub type Overlap = nothing | corner | segment
 
 pub fn Paper.overlap(self, line: Line) -> Overlap {
+  claim (result is :segment) == @has_two_points_of(line)
+  claim (result is :nothing) == not any place: Place { @meets_at(line, place) }
+  claim every place: Place {
+    if result is :corner and @meets_at(line, place) { @is_corner(place) }
+  }
+
   sides = [
     line.side_of(Point.whole(0, 0)),
     line.side_of(Point.whole(@width, 0)),
     line.side_of(Point.whole(0, @height)),
     line.side_of(Point.whole(@width, @height)),
   ]
-  if sides.has(1) and sides.has(-1) { return :segment }
 
-  // No two corners are on opposite sides, so the line can meet only the edge.
-  match sides.count(side => side == 0) {
+  // Unless it passes between two corners, the line can meet only the edge.
+  overlap: Overlap = match sides.count(side => side == 0) {
+    _ if sides.has(1) and sides.has(-1) => :segment
     0 => :nothing
     1 => :corner
     else => :segment
   }
+
+  prove overlap == @overlap_by_offsets(line)
+  proof corners_decide(self, line)
+  overlap
 }
 
 // Returns true for the given figure and for the grid's points.
