@@ -1,5 +1,6 @@
 // Reads a challenge: a grid, the given figure and the goals.
 import big { Integer }
+import ./construction
 import ./geometry { Fraction, Line, Point }
 import ./notation { Mistake, Names, Statement }
 import ./paper { Item, Paper, Squares, max_squares }
@@ -10,7 +11,17 @@ const max_parts = 1000
 // `names` are those of the given figure. No goal is listed twice.
 pub data Challenge { paper: Paper, names: Names, goals: List<Item> }
 
+// Each line among the goals has two points on the paper.
+spec fn are_lines_across(paper: Paper, goals: [Item]) -> Bool {
+  every goal in goals {
+    if goal is :line(line) { paper.has_two_points_of(line) }
+  }
+}
+
 pub fn parse(text: Str) -> Challenge {
+  claim if succeeds { are_lines_across(result.paper, result.goals) }
+  claim if succeeds { result.paper.covers_given_points() }
+
   var statements = notation.statements(text)
   if statements.is_empty() {
     fail Mistake { line_number: none, message: "the challenge is empty" }
@@ -18,6 +29,9 @@ pub fn parse(text: Str) -> Challenge {
 
   var challenge = read_grid(edit statements[0])
   for edit statement in statements[1..] {
+    invariant are_lines_across(challenge.paper, challenge.goals)
+    invariant challenge.paper.covers_given_points()
+
     if statement.eat("goal") {
       challenge.goals.append(challenge.read_goal(edit statement))
     } else {
@@ -36,6 +50,10 @@ pub fn parse(text: Str) -> Challenge {
 }
 
 fn read_grid(edit statement: Statement) -> Challenge {
+  claim if succeeds {
+    result.goals.is_empty() and result.paper.covers_given_points()
+  }
+
   if not statement.eat("grid") {
     fail statement.mistake("a challenge begins with its grid, such as `grid 4 3`")
   }
@@ -44,8 +62,17 @@ fn read_grid(edit statement: Statement) -> Challenge {
   height: Squares = statement.count(1, max_squares, "squares")
   var challenge = Challenge { paper: Paper { width, height }, names: Names(), goals: [] }
   if statement.eat("ruled") {
-    for x in 0..=width { challenge.give("x{x}", ruling((x, 0), (x, 1))) }
-    for y in 0..=height { challenge.give("y{y}", ruling((0, y), (1, y))) }
+    for x in 0..=width {
+      invariant challenge.paper.covers_given_points()
+
+      challenge.give("x{x}", ruling((x, 0), (x, 1)))
+    }
+
+    for y in 0..=height {
+      invariant challenge.paper.covers_given_points()
+
+      challenge.give("y{y}", ruling((0, y), (1, y)))
+    }
   }
 
   statement.end()
@@ -53,6 +80,8 @@ fn read_grid(edit statement: Statement) -> Challenge {
 }
 
 fn ruling(from: (Int, Int), to: (Int, Int)) -> Item {
+  claim result is :line(_)
+
   line = geometry.line_through(Point.whole(from.0, from.1), Point.whole(to.0, to.1))
   :line(line else panic("a ruling's ends are a square apart"))
 }
@@ -93,6 +122,8 @@ fn Challenge.on_paper(self, point: Point, statement: Statement) -> Item {
 
 // Nobody could draw a line that has fewer than two points on the paper.
 fn Challenge.across_paper(self, line: Line, statement: Statement) -> Item {
+  claim succeeds == @paper.has_two_points_of(line)
+
   fault = match @paper.overlap(line) {
     :segment => return :line(line)
     :corner => "only touches a corner of the paper"
@@ -107,6 +138,18 @@ fn joined(p: Point, q: Point, statement: Statement) -> Line {
 }
 
 fn Challenge.read_goal(self, edit statement: Statement) -> List<Item> {
+  claim if succeeds { are_lines_across(@paper, result) }
+
+  // A goal line that has been read is refused exactly when it lacks two points on the paper.
+  claim every Challenge.read_goal_line(_, _) returned line {
+    succeeds == @paper.has_two_points_of(line) and if succeeds { result == [Item.line(line)] }
+  }
+
+  // It's never refused if a student could draw it, whatever figure is given later.
+  claim every Challenge.read_goal_line(_, _) returned line {
+    if construction.is_ever_drawable(line, @paper) { succeeds }
+  }
+
   if statement.eat("divide") {
     return @read_division(edit statement).map(point => @on_paper(point, statement))
   }
@@ -115,7 +158,9 @@ fn Challenge.read_goal(self, edit statement: Statement) -> List<Item> {
     return [@on_paper(@read_goal_point(edit statement), statement)]
   }
 
-  [@across_paper(@read_goal_line(edit statement), statement)]
+  line = @read_goal_line(edit statement)
+  proof construction.drawable_line_has_two_points(line, @paper)
+  [@across_paper(line, statement)]
 }
 
 // Reads `line A B`, `parallel to AB through C` or `perpendicular to AB through C`.

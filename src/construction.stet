@@ -81,6 +81,40 @@ pub spec fn completes(work: Construction, start: Construction, goals: [Item]) ->
     and start.steps.is_prefix_of(work.steps)
 }
 
+// On a sheet of this size, with some figure on it, some legal steps let a student draw the line.
+pub spec fn is_ever_drawable(line: Line, sheet: Paper) -> Bool {
+  any work: Construction {
+    any p: Point {
+      any q: Point {
+        work.is_on(sheet) and is_legal(:draw(line, p, q), work.paper, work.steps)
+      }
+    }
+  }
+}
+
+spec fn Construction.is_on(self, sheet: Paper) -> Bool {
+  @paper.width == sheet.width and @paper.height == sheet.height and @paper.covers_given_points()
+}
+
+// Every point that's available is on the paper, so a line that can be drawn has two there.
+pub proof fn drawable_line_has_two_points(line: Line, sheet: Paper) {
+  claim if is_ever_drawable(line, sheet) { sheet.has_two_points_of(line) }
+
+  prove every work: Construction {
+    every p: Point {
+      every q: Point {
+        if work.is_on(sheet) and is_legal(:draw(line, p, q), work.paper, work.steps) {
+          sheet.has_two_points_of(line)
+        }
+      }
+    }
+  } by {
+    prove sheet.covers(p)
+    prove sheet.covers(q)
+    paper.two_points(sheet, line, paper.place_of(p), paper.place_of(q))
+  }
+}
+
 // Lists the given figure, and then what the steps made. The grid's points are left out.
 pub fn Construction.items(self) -> List<Item> {
   claim every item: Item {

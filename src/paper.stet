@@ -42,8 +42,18 @@ pub fn Paper.covers(self, point: Point) -> Bool {
     and is_between_zero_and(point.w.mul_int(@height), point.y)
 }
 
+pub spec fn Paper.covers_given_points(self) -> Bool {
+  every item in @given {
+    if item is :point(point) { @covers(point) }
+  }
+}
+
 // The point (x/w, y/w), for claims that some point exists. It needn't be in lowest terms.
 pub spec data Place { x: Int, y: Int, w: Int }
+
+pub spec fn place_of(point: Point) -> Place {
+  Place { x: point.x.value(), y: point.y.value(), w: point.w.value() }
+}
 
 // The place is on both the paper and the line.
 pub spec fn Paper.meets_at(self, line: Line, place: Place) -> Bool {

@@ -123,7 +123,7 @@ proof fn one_point(paper: Paper, line: Line, p: Place) {
   claim any place: Place { paper.meets_at(line, place) }
 }
 
-proof fn two_points(paper: Paper, line: Line, p: Place, q: Place) {
+pub proof fn two_points(paper: Paper, line: Line, p: Place, q: Place) {
   require paper.meets_at(line, p), paper.meets_at(line, q), are_apart(p, q)
   claim paper.has_two_points_of(line)
 }
