@@ -62,11 +62,7 @@ fn read_grid(edit statement: Statement) -> Challenge {
   height: Squares = statement.count(1, max_squares, "squares")
   var challenge = Challenge { paper: Paper { width, height }, names: Names(), goals: [] }
   if statement.eat("ruled") {
-    for x in 0..=width {
-      invariant challenge.paper.covers_given_points()
-
-      challenge.give("x{x}", ruling((x, 0), (x, 1)))
-    }
+    for x in 0..=width { challenge.give("x{x}", ruling((x, 0), (x, 1))) }
 
     for y in 0..=height {
       invariant challenge.paper.covers_given_points()

@@ -104,6 +104,7 @@ pub fn Paper.overlap(self, line: Line) -> Overlap {
     else => :segment
   }
 
+  // Only the two corners that are furthest to each side matter.
   prove overlap == @overlap_by_offsets(line)
   proof corners_decide(self, line)
   overlap

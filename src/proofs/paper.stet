@@ -53,7 +53,6 @@ proof fn corners_decide(paper: Paper, line: Line) {
         Place { x: paper.width, y: paper.high_y(line), w: 1 }
       }
 
-      one_point(paper, line, corner)
       prove every place: Place {
         if paper.meets_at(line, place) {
           place.x == corner.x * place.w and place.y == corner.y * place.w
@@ -82,6 +81,8 @@ proof fn between_corners(paper: Paper, line: Line, place: Place) {
   to_high = (a * (paper.width * place.w - place.x), b * (paper.high_y(line) * place.w - place.y))
   prove from_low.0 >= 0 and from_low.1 >= 0
   prove to_high.0 >= 0 and to_high.1 >= 0
+
+  // The offset is 0 at the place. It only falls toward one corner, and only rises toward the other.
   prove paper.least(line) * place.w == -(from_low.0 + from_low.1)
   prove paper.greatest(line) * place.w == to_high.0 + to_high.1
 }
@@ -102,25 +103,17 @@ proof fn crosses_two_edges(paper: Paper, line: Line) {
   q = if paper.meets_at(line, right) { right } else { low }
   prove paper.meets_at(line, p)
   prove paper.meets_at(line, q)
+
+  // p is to the left of q, unless they're on the top and the bottom.
   if p == left and q == right {
     prove p.x * q.w < q.x * p.w
   } else if p == left {
-    prove q.x > 0
     prove p.x * q.w < q.x * p.w
   } else if q == right {
     prove p.x < paper.width * a
-    prove p.x * q.w < paper.width * a * q.w
-    prove p.x * q.w < q.x * p.w
   } else {
     prove p.y * q.w != q.y * p.w
   }
-
-  two_points(paper, line, p, q)
-}
-
-proof fn one_point(paper: Paper, line: Line, p: Place) {
-  require paper.meets_at(line, p)
-  claim any place: Place { paper.meets_at(line, place) }
 }
 
 pub proof fn two_points(paper: Paper, line: Line, p: Place, q: Place) {
