@@ -109,6 +109,8 @@ fn Challenge.read_given_point(self, edit statement: Statement) -> Point {
 }
 
 fn Challenge.on_paper(self, point: Point, statement: Statement) -> Item {
+  claim if succeeds { result == :point(point) and @paper.covers(point) }
+
   if not @paper.covers(point) {
     fail statement.mistake("{point.coordinates()} is off the paper")
   }
