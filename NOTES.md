@@ -14,6 +14,10 @@ None.
 7. A goal line is refused exactly when it has fewer than two points on the paper, however narrowly
    and however long its fractions are.
 8. No goal line that a student could draw is ever refused.
+9. Every description means exactly what its words say, however long the fractions are.
+10. Naming something by `let` or `goal` never makes it available to a student, a hint or a solution.
+11. A challenge that was accepted before there were descriptions gets the same answers, even if it
+    uses one of their words, or `let`, as a name.
 
 ## Other rules that a user would notice
 - A grid has 1 to 60 squares each way, and `divide` takes 2 to 1,000 parts.
@@ -22,15 +26,31 @@ None.
 - The edge is on the paper. A crossing off the paper is refused, and "shortest" means shortest on
   this sheet.
 - Length is the number of lines drawn. Marking a crossing is free, and so is the given figure.
-- Given points and goal points have to be on the paper. A given line passes through two grid points
-  or given points, and runs across the whole sheet, so a given segment never needs extending.
-- A goal line, parallel or perpendicular that "misses the paper" or "only touches a corner of the
-  paper" is a mistake in the challenge. One along an edge is accepted, and so is one that cuts off a
-  corner, however small the piece. The points that describe it may lie off the paper.
+- Given points and goal points have to be on the paper. What `let` names may lie anywhere.
+- A given `line P Q` needs grid points, or points that were given earlier, under whatever name. Every
+  given line runs across the whole sheet, so a given segment never needs extending.
+- A given line or a goal line that "misses the paper" or "only touches a corner of the paper" is a
+  mistake in the challenge. One along an edge is accepted, and so is one that cuts off a corner,
+  however small the piece. The points that describe it may lie off the paper.
+- These are mistakes even in a `let` that nothing uses: `cross` of parallel lines or of a line with
+  itself, any center of three points on one line (as they are if two are the same), and a bisector
+  or a `line` of one point twice. The midpoint of one point twice is that point.
+- Descriptions don't nest, and a line's name alone isn't one. `goal point` and `goal divide` take
+  only what they always did, and can't be given a name.
+- A word that's the whole of a description is a name, if something has that name. So with a point
+  called `midpoint`, `M = midpoint` is that point, and `M = midpoint of A B` is still a midpoint.
 - One mistake refuses the whole challenge, in every command. Of several, the first is reported.
 - Numbers are whole or fractions, of any length. A decimal such as 0.333 is refused.
-- A name begins with an ASCII letter, may go on with letters, digits, `_` and `'`, and is defined once.
-  Nothing in a challenge can be called `goal`.
+- A name begins with an ASCII letter, may go on with letters, digits, `_` and `'`, and is defined once,
+  whether by a given, a `let` or a `goal`. Nothing in a challenge can be called `goal`.
+- Names from `let` and `goal` are unknown in a student's steps. A student may give one to any step,
+  and only what that step makes counts.
+- A goal's name is the first that a `goal NAME =` gave it, so `goal H` alone gives it none. A missing
+  goal is listed once, under that name. In steps that the search finds it gets that name, or an
+  automatic one if the steps that a hint continues have taken it. Automatic names skip every name
+  that a `goal` gave, but not those from `let`.
+- `show` has a row each time that a goal is asked for. A goal that's one of the lines of `ruled`
+  is "known from the start". A crossing of given lines isn't, unless it's a grid point or given.
 - A line of a file ends with LF or CR LF.
 - A goal point counts only once it's marked. Lines that merely cross there aren't enough.
 - Replay stops at the first illegal step, and the attempt fails even if the goal had been reached.
@@ -49,6 +69,7 @@ None.
   too large, so it may then stop for effort or memory, and give only that reason. More effort could
   find a way, but wouldn't rule out more. `check` has neither limit.
 - `check` has no limit on the size of fractions. Steps that are chosen for it can double the digits
-  every six steps, so 110 steps take a second, and 170 would take days.
+  every six steps, so 110 steps take a second, and 170 would take days. Nor is there a limit for
+  descriptions, where a chain of centers can multiply the digits at each statement.
 - `--effort` counts operations, and doesn't bound time.
 - The same files and effort give the same answer on every machine.
