@@ -46,7 +46,7 @@ fn Attempt.play(edit self, edit statement: Statement) {
   name = statement.new_name(@names)
   steps_before = @construction.steps.size
   step = @make(edit statement) catch Refusal(refusal) {
-    fail IllegalStep { line_number, reason: explain(refusal, @names) }
+    fail IllegalStep { line_number, reason: notation.explain(refusal, @names) }
   }
 
   // A point that's written by its coordinates comes from the first step that made it.
@@ -132,15 +132,4 @@ pub fn Attempt.names_kept_in(self, kept: Construction) -> Set<Text> {
   }
 
   names
-}
-
-fn explain(refusal: Refusal, names: Names) -> Text {
-  match refusal {
-    :unavailable(item) =>
-      "{names.describe(item)} isn't a grid point, a given point or one that has been marked"
-    :same_point => "a line needs two different points"
-    :same_line => "the two lines are the same line, so they mark no point"
-    :parallel => "the two lines are parallel, so they never cross"
-    :off_paper(point) => "the lines cross at {point.coordinates()}, which is off the paper"
-  }
 }

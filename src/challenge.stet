@@ -1,7 +1,7 @@
 // Reads a challenge: a grid, the given figure and the goals.
-import big { Integer }
 import ./construction
-import ./geometry { Fraction, Line, Point }
+import ./description
+import ./geometry { Line, Point }
 import ./notation { Mistake, Names, Statement }
 import ./paper { Item, Paper, Squares, max_squares }
 
@@ -84,11 +84,14 @@ fn ruling(from: (Int, Int), to: (Int, Int)) -> Item {
 
 fn Challenge.read_given(edit self, edit statement: Statement) {
   name = statement.new_name(@names)
-  item: Item = if statement.eat("line") {
+  item: Item = if statement.eat_opening("line", @names) {
     p = @read_given_point(edit statement)
-    :line(joined(p, @read_given_point(edit statement), statement))
+    :line(description.joined(p, @read_given_point(edit statement), statement))
   } else {
-    @on_paper(statement.point(@names), statement)
+    match description.read(edit statement, @names) {
+      :point(point) => @on_paper(point, statement)
+      :line(line) => @across_paper(line, statement)
+    }
   }
 
   @give(name, item)
@@ -131,54 +134,36 @@ fn Challenge.across_paper(self, line: Line, statement: Statement) -> Item {
   fail statement.mistake("the line {line.equation()} {fault}")
 }
 
-fn joined(p: Point, q: Point, statement: Statement) -> Line {
-  geometry.line_through(p, q) else fail statement.mistake("a line needs two different points")
-}
-
 fn Challenge.read_goal(self, edit statement: Statement) -> List<Item> {
   claim if succeeds { are_lines_across(@paper, result) }
 
   // A goal line that has been read is refused exactly when it lacks two points on the paper.
-  claim every Challenge.read_goal_line(_, _) returned line {
-    succeeds == @paper.has_two_points_of(line) and if succeeds { result == [Item.line(line)] }
+  claim every description.read(_, _) returned item {
+    if item is :line(line) {
+      succeeds == @paper.has_two_points_of(line) and if succeeds { result == [Item.line(line)] }
+    }
   }
 
   // It's never refused if a student could draw it, whatever figure is given later.
-  claim every Challenge.read_goal_line(_, _) returned line {
-    if construction.is_ever_drawable(line, @paper) { succeeds }
+  claim every description.read(_, _) returned item {
+    if item is :line(line) and construction.is_ever_drawable(line, @paper) { succeeds }
   }
 
-  if statement.eat("divide") {
+  if statement.eat_opening("divide", @names) {
     return @read_division(edit statement).map(point => @on_paper(point, statement))
   }
 
-  if statement.eat("point") {
-    return [@on_paper(@read_goal_point(edit statement), statement)]
+  if statement.eat_opening("point", @names) {
+    return [@on_paper(description.read_plain_point(edit statement, @names), statement)]
   }
 
-  line = @read_goal_line(edit statement)
-  proof construction.drawable_line_has_two_points(line, @paper)
-  [@across_paper(line, statement)]
-}
-
-// Reads `line A B`, `parallel to AB through C` or `perpendicular to AB through C`.
-fn Challenge.read_goal_line(self, edit statement: Statement) -> Line {
-  if statement.eat("line") {
-    p = statement.point(@names)
-    return joined(p, statement.point(@names), statement)
+  match description.read(edit statement, @names) {
+    :point(point) => [@on_paper(point, statement)]
+    :line(line) => {
+      proof construction.drawable_line_has_two_points(line, @paper)
+      [@across_paper(line, statement)]
+    }
   }
-
-  if statement.eat("parallel") {
-    (line, point) = @read_line_and_point(edit statement)
-    return line.parallel_through(point)
-  }
-
-  if statement.eat("perpendicular") {
-    (line, point) = @read_line_and_point(edit statement)
-    return line.perpendicular_through(point)
-  }
-
-  fail statement.mistake("expected `point`, `divide`, `line`, `parallel` or `perpendicular`")
 }
 
 // Reads `A B into 3`, and returns the points between the parts.
@@ -188,26 +173,8 @@ fn Challenge.read_division(self, edit statement: Statement) -> List<Point> {
   if start == end { fail statement.mistake("a segment needs two different ends") }
   statement.keyword("into")
   parts = statement.count(2, max_parts, "parts")
-  List.filled_by(parts - 1, at => {
-    share = Fraction { top: Integer.from_int(at + 1), bottom: Integer.from_int(parts) }
-    geometry.point_along(start, end, share)
-  })
-}
-
-// Reads `(4/3, 1)` or `2/5 from A to B`.
-fn Challenge.read_goal_point(self, edit statement: Statement) -> Point {
-  if not statement.is_at_number() { return statement.point(@names) }
-  share = statement.fraction()
-  statement.keyword("from")
-  start = statement.point(@names)
-  statement.keyword("to")
-  geometry.point_along(start, statement.point(@names), share)
-}
-
-// Reads `to AB through C`.
-fn Challenge.read_line_and_point(self, edit statement: Statement) -> (Line, Point) {
-  statement.keyword("to")
-  line = statement.line(@names)
-  statement.keyword("through")
-  (line, statement.point(@names))
+  List.filled_by(
+    parts - 1,
+    at => geometry.point_along(start, end, geometry.fraction(at + 1, parts)),
+  )
 }

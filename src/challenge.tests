@@ -1,3 +1,5 @@
+import big { Integer }
+
 const figure = "grid 4 3\nA = (0, 0)\nB = (4, 1)\nC = (1/2, 2)\nAB = line A B\n"
 
 fn goals_of(goals: Str) -> Text {
@@ -58,7 +60,7 @@ test "a challenge that makes no sense says why" {
   expect complaint(figure + "goal divide A B into 1")
     == "6: expected a number of parts from 2 to 1000"
   expect complaint(figure + "goal divide A B 3") == "6: expected `into`"
-  expect complaint(figure + "goal circle A B").starts_with("6: expected `point`, `divide`")
+  expect complaint(figure + "goal circle A B") == "6: nothing is called circle yet"
 }
 
 test "each kind of goal line is refused if it misses the paper or only touches a corner" {
@@ -108,4 +110,81 @@ test "one bad goal line refuses the challenge, and the first mistake is the one 
   expect complaint(figure + "D = (5, 1)\n" + missing) == "6: (5, 1) is off the paper"
   expect complaint(figure + missing + "goal line A (1, -1)") == "6: the line x = 5 misses the paper"
   expect complaint(figure + "goal line (5, 0) (5, 1) A") == "6: the line x = 5 misses the paper"
+}
+
+// Returns the point or line that `X = WORDS` gives.
+fn given_by(words: Str) -> Text {
+  challenge = parse(figure + "X = {words}\ngoal A")
+  item = challenge.names.find("X") else panic("X was defined")
+  expect challenge.paper.has(item)
+  item.exact_text()
+}
+
+test "a description can be given or asked for" {
+  (words, value) = each(
+    ("C", "(1/2, 2)"),
+    ("(2/4, 1)", "(1/2, 1)"),
+    ("2/5 from B to C", "(13/5, 7/5)"),
+    ("midpoint of C (1, 1)", "(3/4, 3/2)"),
+    ("midpoint of C C", "(1/2, 2)"),
+    ("line C B", "2x + 7y = 15"),
+    ("parallel to AB through C", "2x - 8y = -15"),
+    ("perpendicular to AB through (2, -4)", "4x + y = 4"),
+  )
+  expect given_by(words) == value
+  expect goals_of("goal {words}") == value
+}
+
+test "a description gives that thing alone" {
+  challenge = parse(figure + "p = parallel to AB through (1/3, 1)\ngoal A")
+  expect challenge.paper.given.map(item => challenge.names.describe(item)).join(" ") == "A B C AB p"
+}
+
+test "what's given or asked for has to be on the paper" {
+  opening = each("X = ", "goal ")
+  (words, message) = each(
+    ("midpoint of B (5, 1)", "(9/2, 1) is off the paper"),
+    ("parallel to AB through (0, 4)", "the line x - 4y = -16 misses the paper"),
+    ("perpendicular to AB through A", "the line 4x + y = 0 only touches a corner of the paper"),
+  )
+  expect complaint(figure + opening + words) == "6: {message}"
+}
+
+test "only lines that aren't parallel can be crossed" {
+  lines = "p = parallel to AB through C\nq = line C (4, 3)\nBA = line B A\n"
+  expect goals_of(lines + "goal cross p q") == "(1/2, 2)"
+  expect complaint(figure + lines + "X = cross p AB")
+    == "9: the two lines are parallel, so they never cross"
+  expect complaint(figure + lines + "goal cross AB {each("AB", "BA")}")
+    == "9: the two lines are the same line, so they mark no point"
+}
+
+test "a description that can't be read says why" {
+  expect complaint(figure + "goal AB") == "6: AB is a line, and a point is needed here"
+  expect complaint(figure + "X = midpoint A B") == "6: expected `of`"
+  expect complaint(figure + "X = cross AB C") == "6: C is a point, and a line is needed here"
+  expect complaint(figure + "X = midpoint of A X") == "6: nothing is called X yet"
+  expect complaint(figure + "goal point") == "6: expected a point, such as A or (2, 1)"
+}
+
+const keywords = "let point divide into from to of on in about through line parallel perpendicular bisector midpoint cross foot reflection quarter turn centroid orthocenter circumcenter show"
+
+test "a word of the notation can be a point's name" {
+  word = each(keywords.words().list())
+  named = "{word} = (1/3, 1)\n"
+  for use in ["X = {word}\ngoal point X", "goal point {word}", "goal {word} # alone"] {
+    expect goals_of(named + use) == "(1/3, 1)"
+  }
+
+  expect goals_of(named + "l = line {word} A\ngoal parallel to l through {word}") == "3x - y = 0"
+  expect goals_of(named + "goal point 1/2 from {word} to {word}") == "(1/3, 1)"
+  expect goals_of(named + "goal divide {word} A into 2") == "(1/6, 1/2)"
+  expect goals_of(named + "goal midpoint of {word} A") == "(1/6, 1/2)"
+}
+
+test "a word of the notation can be a line's name" {
+  word = each(keywords.words().list())
+  named = "{word} = line (1, 0) (1, 1)\n"
+  expect goals_of(named + "goal perpendicular to {word} through C") == "y = 2"
+  expect goals_of(named + "goal cross {word} AB") == "(1, 1/4)"
 }

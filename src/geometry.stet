@@ -166,6 +166,12 @@ pub fn point_along(p: Point, q: Point, share: Fraction) -> Point {
   )
 }
 
+pub fn fraction(top: Int, bottom: Int) -> Fraction {
+  Fraction { top: Integer.from_int(top), bottom: Integer.from_int(bottom) }
+}
+
+pub fn midpoint(p: Point, q: Point) -> Point { point_along(p, q, fraction(1, 2)) }
+
 // Returns the line through `point` that's at right angles to the vector (a, b).
 fn line_with_normal(a: Integer, b: Integer, point: Point) -> Line {
   proved require a.value() != 0 or b.value() != 0

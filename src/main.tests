@@ -486,3 +486,26 @@ test "a reader that goes away ends the tool with 141" with scenarios {
     expect process.wait_for_exit(1m) == 141
   })
 }
+
+test "a challenge may use the words of descriptions as names" with scenarios {
+  with_tool(() => {
+    task = """
+      grid 2 1
+      let = (1/2, 0)
+      cross = (2, 1/2)
+      midpoint = cross
+      foot = line let midpoint
+      goal point 1/3 from let to cross
+      """
+    write_file("task", task)
+    stdout = """
+      1  x = line (1, 0) (1, 1)  x = 1
+      2  of = cross foot x       (1, 1/6)
+
+      Goal reached with 1 line.
+
+      """
+    expect run_command("check task -", input: "x = line (1, 0) (1, 1)\nof = cross foot x\n")
+      == CommandResult { stdout }
+  })
+}

@@ -1,6 +1,7 @@
 // What challenge files and construction files share: one statement on a line, names and points.
 import big { Integer }
 import scan
+import ./construction { Refusal }
 import ./geometry { Fraction, Line, Point }
 import ./paper { Item }
 
@@ -25,6 +26,17 @@ pub fn Names.label(self, item: Item) -> Text? { @labels.get(item) }
 
 // Returns the item's label, or else its coordinates or equation.
 pub fn Names.describe(self, item: Item) -> Text { @label(item) else item.exact_text() }
+
+pub fn explain(refusal: Refusal, names: Names) -> Text {
+  match refusal {
+    :unavailable(item) =>
+      "{names.describe(item)} isn't a grid point, a given point or one that has been marked"
+    :same_point => "a line needs two different points"
+    :same_line => "the two lines are the same line, so they mark no point"
+    :parallel => "the two lines are parallel, so they never cross"
+    :off_paper(point) => "the lines cross at {point.coordinates()}, which is off the paper"
+  }
+}
 
 const digits = ascii_set("0123456789")
 const name_bytes = ascii_set_where(c => c is 'a'..='z' | 'A'..='Z' | '0'..='9' | '_' | '\'')
@@ -57,6 +69,16 @@ pub fn Statement.mistake(self, message: Str) -> Mistake {
 }
 
 pub fn Statement.eat(edit self, keyword: Str) -> Bool { @scanner.eat_keyword(keyword, name_bytes) }
+
+// Reads a keyword where a point's name could stand instead. No such word is reserved, so it's left
+// unread if it's a name and nothing follows it.
+pub fn Statement.eat_opening(edit self, keyword: Str, names: Names) -> Bool {
+  var ahead = copy @scanner
+  if not ahead.eat_keyword(keyword, name_bytes) { return false }
+  if ahead.skip_to_token() is none and names.find(keyword) is not none { return false }
+  @scanner = ahead
+  true
+}
 
 pub fn Statement.keyword(edit self, keyword: Str) {
   if not @eat(keyword) { fail @mistake("expected `{keyword}`") }
