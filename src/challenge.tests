@@ -127,6 +127,10 @@ test "a description can be given or asked for" {
     ("2/5 from B to C", "(13/5, 7/5)"),
     ("midpoint of C (1, 1)", "(3/4, 3/2)"),
     ("midpoint of C C", "(1/2, 2)"),
+    ("foot of C on AB", "(16/17, 4/17)"),
+    ("reflection of (2, 0) in AB", "(30/17, 16/17)"),
+    ("quarter turn of (1, 0) about A", "(0, 1)"),
+    ("quarter turn of (1, 1) about C", "(3/2, 5/2)"),
     ("line C B", "2x + 7y = 15"),
     ("parallel to AB through C", "2x - 8y = -15"),
     ("perpendicular to AB through (2, -4)", "4x + y = 4"),
@@ -162,6 +166,9 @@ test "only lines that aren't parallel can be crossed" {
 test "a description that can't be read says why" {
   expect complaint(figure + "goal AB") == "6: AB is a line, and a point is needed here"
   expect complaint(figure + "X = midpoint A B") == "6: expected `of`"
+  expect complaint(figure + "X = foot of C in AB") == "6: expected `on`"
+  expect complaint(figure + "X = reflection of C on AB") == "6: expected `in`"
+  expect complaint(figure + "X = quarter of C about A") == "6: expected `turn`"
   expect complaint(figure + "X = cross AB C") == "6: C is a point, and a line is needed here"
   expect complaint(figure + "X = midpoint of A X") == "6: nothing is called X yet"
   expect complaint(figure + "goal point") == "6: expected a point, such as A or (2, 1)"

@@ -26,6 +26,16 @@ fn read_point(edit statement: Statement, names: Names) -> Point {
   } else if statement.eat_opening("cross", names) {
     l = statement.line(names)
     crossed(l, statement.line(names), statement, names)
+  } else if statement.eat_opening("foot", names) {
+    point = point_after("of", edit statement, names)
+    line_after("on", edit statement, names).foot_of(point)
+  } else if statement.eat_opening("reflection", names) {
+    point = point_after("of", edit statement, names)
+    line_after("in", edit statement, names).reflection_of(point)
+  } else if statement.eat_opening("quarter", names) {
+    statement.keyword("turn")
+    point = point_after("of", edit statement, names)
+    geometry.quarter_turn(point, point_after("about", edit statement, names))
   } else {
     read_plain_point(edit statement, names)
   }

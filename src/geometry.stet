@@ -193,6 +193,24 @@ pub fn Line.perpendicular_through(self, point: Point) -> Line {
   line_with_normal(@b, @a.neg(), point)
 }
 
+// Returns the foot of the perpendicular from `point`.
+pub fn Line.foot_of(self, point: Point) -> Point {
+  crossing(self, @perpendicular_through(point)) else panic("a perpendicular isn't parallel")
+}
+
+pub fn Line.reflection_of(self, point: Point) -> Point {
+  point_along(point, @foot_of(point), fraction(2, 1))
+}
+
+// Turns counterclockwise, so about (0, 0) it takes (1, 0) to (0, 1).
+pub fn quarter_turn(point: Point, center: Point) -> Point {
+  reduced_point(
+    center.x.add(center.y).mul(point.w).sub(point.y.mul(center.w)),
+    center.y.sub(center.x).mul(point.w).add(point.x.mul(center.w)),
+    point.w.mul(center.w),
+  )
+}
+
 fn fraction_text(top: Integer, bottom: Integer) -> Text {
   factor = greatest_common_factor(top, bottom)
   (above, below) = (divide_exactly(top, factor), divide_exactly(bottom, factor))

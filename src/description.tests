@@ -1,0 +1,87 @@
+// Descriptions are read from their words, and compared with textbook formulas in plain fractions.
+import big { Integer }
+
+// A fraction that's never reduced.
+data Ratio { top: Integer, bottom: Integer }
+
+fn ratio(top: Int, bottom: Int = 1) -> Ratio {
+  Ratio { top: Integer.from_int(top), bottom: Integer.from_int(bottom) }
+}
+
+fn Ratio.plus(self, other: Ratio) -> Ratio {
+  Ratio {
+    top: @top.mul(other.bottom).add(other.top.mul(@bottom)),
+    bottom: @bottom.mul(other.bottom),
+  }
+}
+
+fn Ratio.minus(self, other: Ratio) -> Ratio { @plus(other.times(ratio(-1))) }
+
+fn Ratio.times(self, other: Ratio) -> Ratio {
+  Ratio { top: @top.mul(other.top), bottom: @bottom.mul(other.bottom) }
+}
+
+fn Ratio.over(self, other: Ratio) -> Ratio {
+  @times(Ratio { top: other.bottom, bottom: other.top })
+}
+
+data Vector { x: Ratio, y: Ratio }
+
+fn Vector.plus(self, other: Vector) -> Vector {
+  Vector { x: @x.plus(other.x), y: @y.plus(other.y) }
+}
+
+fn Vector.minus(self, other: Vector) -> Vector { @plus(other.times(ratio(-1))) }
+
+fn Vector.times(self, scale: Ratio) -> Vector { Vector { x: @x.times(scale), y: @y.times(scale) } }
+
+fn Vector.dot(self, other: Vector) -> Ratio { @x.times(other.x).plus(@y.times(other.y)) }
+
+fn Vector.turned(self) -> Vector { Vector { x: @y.times(ratio(-1)), y: @x } }
+
+fn Vector.point(self) -> Point {
+  Point.of(@x.top.mul(@y.bottom), @y.top.mul(@x.bottom), @x.bottom.mul(@y.bottom))
+    else panic("nothing is divided by 0")
+}
+
+// Small coordinates often coincide or line up, and long ones overflow any machine number.
+type Small = Int where -2 <= it <= 2
+type Spot = small(Small, Small) | long(Int, Int, u32)
+
+fn Spot.vector(self) -> Vector {
+  match self {
+    :small(x, y) => Vector { x: ratio(x, 2), y: ratio(y) }
+    :long(x, y, w) => Vector { x: ratio(x, Int(w) + 1), y: ratio(y, Int(w) + 2) }
+  }
+}
+
+// Returns what the words describe, or the mistake. `l` is the line Q R, if there is one.
+fn described(words: Str, p: Vector, q: Vector, r: Vector) -> Text {
+  var names = Names()
+  for (name, vector) in [("P", p), ("Q", q), ("R", r)] {
+    names.define(name, :point(vector.point()))
+  }
+
+  if geometry.line_through(q.point(), r.point()) is some(line) { names.define("l", :line(line)) }
+  var statement = copy notation.statements(words)[0]
+  item = read(edit statement, names) catch e { return e.message }
+  statement.end()
+  item.exact_text()
+}
+
+fn Vector.text(self) -> Text { @point().coordinates() }
+
+test "a midpoint and a quarter turn follow their formulas" (a: Spot, b: Spot) {
+  (p, q) = (a.vector(), b.vector())
+  expect described("midpoint of P Q", p, q, q) == p.plus(q).times(ratio(1, 2)).text()
+  expect described("quarter turn of P about Q", p, q, q) == q.plus(p.minus(q).turned()).text()
+}
+
+test "a foot and a reflection follow their formulas" (a: Spot, b: Spot, c: Spot) {
+  (p, q, r) = (a.vector(), b.vector(), c.vector())
+  if q.point() == r.point() { return }
+  along = r.minus(q)
+  foot = q.plus(along.times(p.minus(q).dot(along).over(along.dot(along))))
+  expect described("foot of P on l", p, q, r) == foot.text()
+  expect described("reflection of P in l", p, q, r) == foot.times(ratio(2)).minus(p).text()
+}
