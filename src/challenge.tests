@@ -131,6 +131,10 @@ test "a description can be given or asked for" {
     ("reflection of (2, 0) in AB", "(30/17, 16/17)"),
     ("quarter turn of (1, 0) about A", "(0, 1)"),
     ("quarter turn of (1, 1) about C", "(3/2, 5/2)"),
+    ("centroid of A B C", "(3/2, 1)"),
+    ("orthocenter of A (4, 0) (1, 3)", "(1, 1)"),
+    ("circumcenter of A (4, 0) (1, 3)", "(2, 1)"),
+    ("perpendicular bisector of A B", "8x + 2y = 17"),
     ("line C B", "2x + 7y = 15"),
     ("parallel to AB through C", "2x - 8y = -15"),
     ("perpendicular to AB through (2, -4)", "4x + y = 4"),
@@ -148,6 +152,8 @@ test "what's given or asked for has to be on the paper" {
   opening = each("X = ", "goal ")
   (words, message) = each(
     ("midpoint of B (5, 1)", "(9/2, 1) is off the paper"),
+    ("circumcenter of A (2, 1) (4, 0)", "(2, -3/2) is off the paper"),
+    ("perpendicular bisector of B (6, 1)", "the line x = 5 misses the paper"),
     ("parallel to AB through (0, 4)", "the line x - 4y = -16 misses the paper"),
     ("perpendicular to AB through A", "the line 4x + y = 0 only touches a corner of the paper"),
   )

@@ -12,6 +12,7 @@ pub fn read(edit statement: Statement, names: Names) -> Item {
     (line, point) = read_line_and_point(edit statement, names)
     :line(line.parallel_through(point))
   } else if statement.eat_opening("perpendicular", names) {
+    if statement.eat("bisector") { return :line(read_bisector(edit statement, names)) }
     (line, point) = read_line_and_point(edit statement, names)
     :line(line.perpendicular_through(point))
   } else {
@@ -36,6 +37,12 @@ fn read_point(edit statement: Statement, names: Names) -> Point {
     statement.keyword("turn")
     point = point_after("of", edit statement, names)
     geometry.quarter_turn(point, point_after("about", edit statement, names))
+  } else if statement.eat_opening("centroid", names) {
+    read_center(geometry.centroid, edit statement, names)
+  } else if statement.eat_opening("orthocenter", names) {
+    read_center(geometry.orthocenter, edit statement, names)
+  } else if statement.eat_opening("circumcenter", names) {
+    read_center(geometry.circumcenter, edit statement, names)
   } else {
     read_plain_point(edit statement, names)
   }
@@ -47,6 +54,25 @@ pub fn read_plain_point(edit statement: Statement, names: Names) -> Point {
   share = statement.fraction()
   start = point_after("from", edit statement, names)
   geometry.point_along(start, point_after("to", edit statement, names), share)
+}
+
+// Reads `of A B C`.
+fn read_center(
+  center: fn(Point, Point, Point) -> Point?,
+  edit statement: Statement,
+  names: Names,
+) -> Point {
+  p = point_after("of", edit statement, names)
+  q = statement.point(names)
+  r = statement.point(names)
+  center(p, q, r) else fail statement.mistake("the three points are on one line")
+}
+
+// Reads `of A B`.
+fn read_bisector(edit statement: Statement, names: Names) -> Line {
+  p = point_after("of", edit statement, names)
+  q = statement.point(names)
+  geometry.bisector(p, q) else fail statement.mistake("a segment needs two different ends")
 }
 
 // Reads `to AB through C`.

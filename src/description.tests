@@ -85,3 +85,49 @@ test "a foot and a reflection follow their formulas" (a: Spot, b: Spot, c: Spot)
   expect described("foot of P on l", p, q, r) == foot.text()
   expect described("reflection of P in l", p, q, r) == foot.times(ratio(2)).minus(p).text()
 }
+
+test "a bisector is the line through the midpoint and a point that's square to it" (
+  a: Spot,
+  b: Spot,
+) {
+  (p, q) = (a.vector(), b.vector())
+  middle = p.plus(q).times(ratio(1, 2))
+  line = geometry.line_through(middle.point(), middle.plus(q.minus(p).turned()).point())
+  expect described("perpendicular bisector of P Q", p, q, q)
+    == (line?.equation() else "a segment needs two different ends")
+}
+
+fn centers(p: Vector, q: Vector, r: Vector) -> List<Text> {
+  ["centroid", "orthocenter", "circumcenter"].map(center => described("{center} of P Q R", p, q, r))
+}
+
+test "the centers follow their formulas" (a: Spot, b: Spot, c: Spot) {
+  (p, q, r) = (a.vector(), b.vector(), c.vector())
+  (u, v) = (q.minus(p), r.minus(p))
+  twice_area = u.turned().dot(v)
+  if twice_area.top.is_zero() {
+    expect centers(p, q, r) == List.filled(3, "the three points are on one line")
+    return
+  }
+
+  spoke = v.times(u.dot(u)).minus(u.times(v.dot(v))).turned().times(ratio(-1, 2).over(twice_area))
+  (circumcenter, sum) = (p.plus(spoke), p.plus(q).plus(r))
+
+  // The orthocenter is found by Euler's line.
+  orthocenter = sum.minus(circumcenter.times(ratio(2)))
+  expect centers(p, q, r)
+    == [sum.times(ratio(1, 3)).text(), orthocenter.text(), circumcenter.text()]
+}
+
+test "a hair decides whether three points make a triangle" {
+  hair = Ratio { top: Integer.from_int(1), bottom: Integer.from_int(10).pow(each(1, 19, 400)) }
+  p = Vector { x: ratio(1, 3), y: ratio(2, 7) }
+  q = Vector { x: ratio(3), y: ratio(1) }
+  on_line = each(p, q, q.plus(q.minus(p).times(hair)))
+  off_line = on_line.plus(Vector { x: hair.times(hair), y: ratio(0) })
+  for (a, b, c) in [(p, q, on_line), (q, on_line, p), (on_line, p, q)] {
+    expect centers(a, b, c) == List.filled(3, "the three points are on one line")
+  }
+
+  expect centers(p, q, off_line).all(center => center.starts_with("("))
+}

@@ -211,6 +211,27 @@ pub fn quarter_turn(point: Point, center: Point) -> Point {
   )
 }
 
+// Returns the perpendicular bisector, or none if the two points are the same.
+pub fn bisector(p: Point, q: Point) -> Line? {
+  segment = try line_through(p, q)
+  segment.perpendicular_through(midpoint(p, q))
+}
+
+// Like the other centers, this is none if the three points are on one line.
+pub fn centroid(p: Point, q: Point, r: Point) -> Point? {
+  side = try line_through(q, r)
+  if side.contains(p) { none } else { point_along(p, midpoint(q, r), fraction(2, 3)) }
+}
+
+pub fn orthocenter(p: Point, q: Point, r: Point) -> Point? {
+  (pq, pr) = (try line_through(p, q), try line_through(p, r))
+  crossing(pq.perpendicular_through(r), pr.perpendicular_through(q))
+}
+
+pub fn circumcenter(p: Point, q: Point, r: Point) -> Point? {
+  crossing(try bisector(p, q), try bisector(p, r))
+}
+
 fn fraction_text(top: Integer, bottom: Integer) -> Text {
   factor = greatest_common_factor(top, bottom)
   (above, below) = (divide_exactly(top, factor), divide_exactly(bottom, factor))
