@@ -11,6 +11,12 @@ const max_parts = 1000
 // `names` are those of the given figure. No goal is listed twice.
 pub data Challenge { paper: Paper, names: Names, goals: List<Item> }
 
+// A student starts with what's `given`. The other two only put a name to something, or ask for it.
+pub type Role = given | let | goal
+
+// A point or a line that a statement speaks of. Only a goal may have no name.
+pub data Row { role: Role, name: Text?, item: Item }
+
 // Each line among the goals has two points on the paper.
 spec fn are_lines_across(paper: Paper, goals: [Item]) -> Bool {
   every goal in goals {
@@ -28,14 +34,16 @@ pub fn parse(text: Str) -> Challenge {
   }
 
   var challenge = read_grid(edit statements[0])
+
+  // Later statements may use every name, but a student may only use `challenge.names`.
+  var scope = copy challenge.names
   for edit statement in statements[1..] {
     invariant are_lines_across(challenge.paper, challenge.goals)
     invariant challenge.paper.covers_given_points()
 
-    if statement.eat("goal") {
-      challenge.goals.append(challenge.read_goal(edit statement))
-    } else {
-      challenge.read_given(edit statement)
+    for row in challenge.read_rows(edit statement, scope) {
+      if row.name is some(name) { scope.define(name, row.item) }
+      challenge.add(row)
     }
 
     statement.end()
@@ -82,19 +90,45 @@ fn ruling(from: (Int, Int), to: (Int, Int)) -> Item {
   :line(line else panic("a ruling's ends are a square apart"))
 }
 
-fn Challenge.read_given(edit self, edit statement: Statement) {
-  name = statement.new_name(@names)
-  item: Item = if statement.eat_opening("line", @names) {
-    p = @read_given_point(edit statement)
-    :line(description.joined(p, @read_given_point(edit statement), statement))
-  } else {
-    match description.read(edit statement, @names) {
-      :point(point) => @on_paper(point, statement)
-      :line(line) => @across_paper(line, statement)
-    }
+// Only `goal divide` has more than one row.
+fn Challenge.read_rows(self, edit statement: Statement, scope: Names) -> List<Row> {
+  role = read_role(edit statement)
+  if role is :goal and not statement.is_at_definition() {
+    return @read_unnamed_goal(edit statement, scope).map(item => Row { role, name: none, item })
   }
 
-  @give(name, item)
+  name = statement.new_name(scope)
+  if name == "goal" {
+    fail statement.mistake("nothing in a challenge can be called goal")
+  }
+
+  item = match role {
+    :given => @read_given(edit statement, scope)
+    :let => description.read(edit statement, scope)
+    :goal => @read_on_paper(edit statement, scope)
+  }
+
+  [Row { role, name, item }]
+}
+
+fn read_role(edit statement: Statement) -> Role {
+  // `let = (1, 2)` gives a point that's called let.
+  if statement.is_at_definition() { return :given }
+  if statement.eat("goal") { :goal } else if statement.eat("let") { :let } else { :given }
+}
+
+fn Challenge.add(edit self, row: Row) {
+  match row.role {
+    :given => @give(row.name else panic("only a goal may have no name"), row.item)
+    :let => {}
+    :goal => @goals.push(row.item)
+  }
+}
+
+fn Challenge.read_given(self, edit statement: Statement, scope: Names) -> Item {
+  if not statement.eat_opening("line", scope) { return @read_on_paper(edit statement, scope) }
+  p = @read_given_point(edit statement, scope)
+  :line(description.joined(p, @read_given_point(edit statement, scope), statement))
 }
 
 fn Challenge.give(edit self, name: Str, item: Item) {
@@ -102,8 +136,8 @@ fn Challenge.give(edit self, name: Str, item: Item) {
   @paper.given.add(item)
 }
 
-fn Challenge.read_given_point(self, edit statement: Statement) -> Point {
-  point = statement.point(@names)
+fn Challenge.read_given_point(self, edit statement: Statement, scope: Names) -> Point {
+  point = statement.point(scope)
   if not @paper.has(:point(point)) {
     fail statement.mistake("{point.coordinates()} is neither a grid point nor a given point")
   }
@@ -134,13 +168,14 @@ fn Challenge.across_paper(self, line: Line, statement: Statement) -> Item {
   fail statement.mistake("the line {line.equation()} {fault}")
 }
 
-fn Challenge.read_goal(self, edit statement: Statement) -> List<Item> {
-  claim if succeeds { are_lines_across(@paper, result) }
+// Reads a description of something to be given or asked for.
+fn Challenge.read_on_paper(self, edit statement: Statement, scope: Names) -> Item {
+  claim if succeeds { are_lines_across(@paper, [result]) }
 
-  // A goal line that has been read is refused exactly when it lacks two points on the paper.
+  // A line that has been read is refused exactly when it lacks two points on the paper.
   claim every description.read(_, _) returned item {
     if item is :line(line) {
-      succeeds == @paper.has_two_points_of(line) and if succeeds { result == [Item.line(line)] }
+      succeeds == @paper.has_two_points_of(line) and if succeeds { result == item }
     }
   }
 
@@ -149,27 +184,33 @@ fn Challenge.read_goal(self, edit statement: Statement) -> List<Item> {
     if item is :line(line) and construction.is_ever_drawable(line, @paper) { succeeds }
   }
 
-  if statement.eat_opening("divide", @names) {
-    return @read_division(edit statement).map(point => @on_paper(point, statement))
-  }
-
-  if statement.eat_opening("point", @names) {
-    return [@on_paper(description.read_plain_point(edit statement, @names), statement)]
-  }
-
-  match description.read(edit statement, @names) {
-    :point(point) => [@on_paper(point, statement)]
+  match description.read(edit statement, scope) {
+    :point(point) => @on_paper(point, statement)
     :line(line) => {
       proof construction.drawable_line_has_two_points(line, @paper)
-      [@across_paper(line, statement)]
+      @across_paper(line, statement)
     }
   }
 }
 
+fn Challenge.read_unnamed_goal(self, edit statement: Statement, scope: Names) -> List<Item> {
+  claim if succeeds { are_lines_across(@paper, result) }
+
+  if statement.eat_opening("divide", scope) {
+    return read_division(edit statement, scope).map(point => @on_paper(point, statement))
+  }
+
+  if statement.eat_opening("point", scope) {
+    return [@on_paper(description.read_plain_point(edit statement, scope), statement)]
+  }
+
+  [@read_on_paper(edit statement, scope)]
+}
+
 // Reads `A B into 3`, and returns the points between the parts.
-fn Challenge.read_division(self, edit statement: Statement) -> List<Point> {
-  start = statement.point(@names)
-  end = statement.point(@names)
+fn read_division(edit statement: Statement, scope: Names) -> List<Point> {
+  start = statement.point(scope)
+  end = statement.point(scope)
   if start == end { fail statement.mistake("a segment needs two different ends") }
   statement.keyword("into")
   parts = statement.count(2, max_parts, "parts")

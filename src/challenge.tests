@@ -120,7 +120,7 @@ fn given_by(words: Str) -> Text {
   item.exact_text()
 }
 
-test "a description can be given or asked for" {
+test "a description can be given, named or asked for" {
   (words, value) = each(
     ("C", "(1/2, 2)"),
     ("(2/4, 1)", "(1/2, 1)"),
@@ -141,6 +141,8 @@ test "a description can be given or asked for" {
   )
   expect given_by(words) == value
   expect goals_of("goal {words}") == value
+  expect goals_of("goal X = {words}") == value
+  if value.starts_with("(") { expect goals_of("let X = {words}\ngoal X") == value }
 }
 
 test "a description gives that thing alone" {
@@ -149,7 +151,7 @@ test "a description gives that thing alone" {
 }
 
 test "what's given or asked for has to be on the paper" {
-  opening = each("X = ", "goal ")
+  opening = each("X = ", "goal ", "goal X = ")
   (words, message) = each(
     ("midpoint of B (5, 1)", "(9/2, 1) is off the paper"),
     ("circumcenter of A (2, 1) (4, 0)", "(2, -3/2) is off the paper"),
@@ -158,6 +160,7 @@ test "what's given or asked for has to be on the paper" {
     ("perpendicular to AB through A", "the line 4x + y = 0 only touches a corner of the paper"),
   )
   expect complaint(figure + opening + words) == "6: {message}"
+  expect complaint(figure + "let X = {words}\ngoal A") == "none"
 }
 
 test "only lines that aren't parallel can be crossed" {
@@ -185,6 +188,7 @@ const keywords = "let point divide into from to of on in about through line para
 test "a word of the notation can be a point's name" {
   word = each(keywords.words().list())
   named = "{word} = (1/3, 1)\n"
+  expect goals_of("{each("let", "goal")} {named}goal {word}") == "(1/3, 1)"
   for use in ["X = {word}\ngoal point X", "goal point {word}", "goal {word} # alone"] {
     expect goals_of(named + use) == "(1/3, 1)"
   }
@@ -200,4 +204,55 @@ test "a word of the notation can be a line's name" {
   named = "{word} = line (1, 0) (1, 1)\n"
   expect goals_of(named + "goal perpendicular to {word} through C") == "y = 2"
   expect goals_of(named + "goal cross {word} AB") == "(1, 1/4)"
+}
+
+test "later statements may use all three kinds of name" {
+  role = each("", "let ", "goal ")
+  named = "{role}M = midpoint of A B\n{role}m = perpendicular to AB through M\n"
+  expect goals_of(named + "goal point 1/2 from A to M").ends_with("(1, 1/4)")
+  expect goals_of(named + "goal divide M B into 2").ends_with("(3, 3/4)")
+  expect goals_of(named + "goal line M C").ends_with("2x + 2y = 5")
+  expect goals_of(named + "goal parallel to m through C").ends_with("4x + y = 4")
+  expect goals_of(named + "N = reflection of A in m\ngoal N").ends_with("(4, 1)")
+}
+
+test "let and goal give nothing" {
+  role = each("let", "goal")
+  challenge = parse(figure + "{role} M = midpoint of A B\n{role} m = line M C\ngoal A")
+  expect challenge.paper == parse(figure + "goal A").paper
+  expect challenge.names.find("M") is none and challenge.names.find("m") is none
+}
+
+test "a given line needs grid points or given points, whatever they're called" {
+  role = each("let", "goal")
+  expect complaint(figure + "{role} M = midpoint of A B\nl = line C M")
+    == "7: (2, 1/2) is neither a grid point nor a given point"
+  expect complaint(figure + "{role} D = C\n{role} E = (1, 1)\nl = line D E\ngoal A") == "none"
+}
+
+test "each name is defined once, and none is goal" {
+  (first, second) = (each("", "let ", "goal "), each("", "let ", "goal "))
+  expect complaint(figure + "{first}X = A\n{second}X = A") == "7: the name X is already taken"
+  expect complaint("grid 1 1 ruled\n{first}x0 = (0, 0)") == "2: the name x0 is already taken"
+  expect complaint(figure + "{first}goal = A") == "6: nothing in a challenge can be called goal"
+}
+
+test "a description that means nothing is refused, even in a let that nothing uses" {
+  (words, message) = each(
+    ("cross AB p", "the two lines are parallel, so they never cross"),
+    ("cross p p", "the two lines are the same line, so they mark no point"),
+    ("centroid of A B (8, 2)", "the three points are on one line"),
+    ("orthocenter of A C C", "the three points are on one line"),
+    ("circumcenter of C C C", "the three points are on one line"),
+    ("perpendicular bisector of C (2/4, 2)", "a segment needs two different ends"),
+    ("line C C", "a line needs two different points"),
+  )
+  lines = "let p = parallel to AB through (0, 9)\n{each("", "let ", "goal ")}X = {words}\ngoal A"
+  expect complaint(figure + lines) == "7: {message}"
+}
+
+test "only a description can be named" {
+  expect complaint(figure + "let midpoint of A B") == "6: expected `=` after midpoint"
+  expect complaint(figure + "goal X = divide A B into 3") == "6: nothing is called divide yet"
+  expect complaint(figure + "let X = A") == "0: the challenge has no goal"
 }

@@ -509,3 +509,31 @@ test "a challenge may use the words of descriptions as names" with scenarios {
       == CommandResult { stdout }
   })
 }
+
+const triangle = "grid 4 3\nA = (0, 0)\nB = (4, 1)\nC = (1, 3)\nAB = line A B\n"
+
+test "a student can't use what let or goal names" with scenarios {
+  command = each("check task -", "hint task -", "shorten task -")
+  with_tool(() => {
+    write_file("task", triangle + "let h = perpendicular to AB through C\ngoal F = cross h AB\n")
+    expect run_command(command, input: "F = cross h AB\n")
+      == refused("-:1: nothing is called h yet")
+    expect run_command(command, input: "h = line C F\n") == refused("-:1: nothing is called F yet")
+
+    write_file("task", triangle + "let F = foot of C on AB\ngoal h = line C F\n")
+    stdout = "The step on line 1 breaks the rules: (28/17, 7/17) isn't a grid point, a given point or one that has been marked.\n"
+    expect run_command(command, input: "h = line C (28/17, 7/17)\n")
+      == CommandResult { exit_code: 1, stdout }
+  })
+}
+
+test "every command refuses the center of three points on one line" with scenarios {
+  command = each("check task -", "hint task", "shorten task -", "solve task")
+  with_tool(() => {
+    write_file(
+      "task",
+      "grid 4 3\nlet Far = (8, 6)\nlet G = centroid of (0, 0) (4/3, 1) Far\ngoal point (1/2, 1/2)\n",
+    )
+    expect run_command(command, input: "") == refused("task:3: the three points are on one line")
+  })
+}

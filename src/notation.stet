@@ -95,6 +95,12 @@ fn Statement.name(edit self) -> Text? {
   if first.is_letter() { @scanner.eat_word(name_bytes) } else { none }
 }
 
+// Returns true if `NAME =` comes next.
+pub fn Statement.is_at_definition(self) -> Bool {
+  var ahead = copy @scanner
+  not ahead.eat_word(name_bytes).is_empty() and ahead.eat_token("=")
+}
+
 // Reads the `NAME =` that begins a definition.
 pub fn Statement.new_name(edit self, names: Names) -> Text {
   name = @name() else fail @mistake("expected a name, which begins with a letter")
