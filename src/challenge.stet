@@ -8,8 +8,12 @@ import ./paper { Item, Paper, Squares, max_squares }
 // Each part is a goal to be stored, so a slip such as 3000000000 mustn't be taken at its word.
 const max_parts = 1000
 
-// `names` are those of the given figure. No goal is listed twice.
-pub data Challenge { paper: Paper, names: Names, goals: List<Item> }
+pub data Challenge {
+  paper: Paper,
+  names: Names,                 // of the given figure
+  goals: List<Item>,            // none is listed twice
+  goal_names: Names = Names(),  // for reports, since a step can't refer to a goal
+}
 
 // A student starts with what's `given`. The other two only put a name to something, or ask for it.
 pub type Role = given | let | goal
@@ -121,7 +125,10 @@ fn Challenge.add(edit self, row: Row) {
   match row.role {
     :given => @give(row.name else panic("only a goal may have no name"), row.item)
     :let => {}
-    :goal => @goals.push(row.item)
+    :goal => {
+      @goals.push(row.item)
+      if row.name is some(name) { @goal_names.define(name, row.item) }
+    }
   }
 }
 

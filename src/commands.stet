@@ -51,7 +51,8 @@ pub fn solve(challenge: Challenge, effort: Int) -> Report {
     is_justified(answer, Construction(challenge.paper), challenge.goals)
       and if answer.construction() is some(work) {
         result.is_success
-          and result.text == verdict(answer) + transcript.write(work.steps, challenge.names)
+          and result.text
+            == verdict(answer) + transcript.write(work.steps, challenge.names, challenge.goal_names)
       } else {
         not result.is_success and result.text == verdict(answer)
       }
@@ -66,7 +67,10 @@ pub fn solve(challenge: Challenge, effort: Int) -> Report {
 
   answer = solver.solve(Construction(challenge.paper), challenge.goals, effort)
   work = answer.construction() else return Report { text: verdict(answer), is_success: false }
-  Report { text: verdict(answer) + transcript.write(work.steps, challenge.names), is_success: true }
+  Report {
+    text: verdict(answer) + transcript.write(work.steps, challenge.names, challenge.goal_names),
+    is_success: true,
+  }
 }
 
 pub fn shorten(challenge: Challenge, attempt: Attempt, effort: Int) -> Report {
@@ -83,7 +87,7 @@ pub fn shorten(challenge: Challenge, attempt: Attempt, effort: Int) -> Report {
           == comparison(kept, best)
             + verdict(answer)
             + if best.line_count() < kept.line_count() {
-              transcript.write(best.steps, challenge.names)
+              transcript.write(best.steps, challenge.names, challenge.goal_names)
             } else {
               in_students_names(kept, challenge, attempt)
             }
@@ -98,7 +102,7 @@ pub fn shorten(challenge: Challenge, attempt: Attempt, effort: Int) -> Report {
   answer = solver.shorten(kept, challenge.goals, effort)
   best = answer.construction() else panic("the student's construction is one answer")
   steps = if best.line_count() < kept.line_count() {
-    transcript.write(best.steps, challenge.names)
+    transcript.write(best.steps, challenge.names, challenge.goal_names)
   } else {
     in_students_names(kept, challenge, attempt)
   }
@@ -122,8 +126,11 @@ pub fn hint(challenge: Challenge, attempt: Attempt, effort: Int) -> Report {
         and if answer.construction() is some(work) {
           result.is_success
             and result.text
-              == outlook(answer, work.line_count() - drawn)
-                + transcript.write(next_steps(attempt.construction, work), attempt.names)
+              == outlook(answer, work.line_count() - drawn) + transcript.write(
+                next_steps(attempt.construction, work),
+                attempt.names,
+                challenge.goal_names,
+              )
         } else {
           not result.is_success and result.text == verdict(answer, drawn)
         }
@@ -139,7 +146,7 @@ pub fn hint(challenge: Challenge, attempt: Attempt, effort: Int) -> Report {
   work = answer.construction()
     else return Report { text: verdict(answer, start.line_count()), is_success: false }
 
-  steps = transcript.write(next_steps(start, work), attempt.names)
+  steps = transcript.write(next_steps(start, work), attempt.names, challenge.goal_names)
   Report { text: outlook(answer, work.line_count() - start.line_count()) + steps, is_success: true }
 }
 
@@ -204,7 +211,7 @@ fn in_students_names(kept: Construction, challenge: Challenge, attempt: Attempt)
     if kept_names.has(entry.name) { names.define(entry.name, entry.step.made()) }
   }
 
-  transcript.write(kept.steps, names)
+  transcript.write(kept.steps, names, challenge.goal_names)
 }
 
 // Lists each step beside the exact point or line that it made, and a remark.
@@ -239,7 +246,9 @@ fn column_width(rows: [List<Text>], column: Size) -> Size {
 fn missing_goals(challenge: Challenge, attempt: Attempt) -> Text {
   var text = "Goal not reached. Still missing:\n"
   for goal in challenge.goals {
-    if not attempt.construction.has(goal) { text.add("  the {goal.kind()} {goal.exact_text()}\n") }
+    if attempt.construction.has(goal) { continue }
+    label = if challenge.goal_names.label(goal) is some(name) { "{name}: " } else { "" }
+    text.add("  the {goal.kind()} {label}{goal.exact_text()}\n")
   }
 
   text

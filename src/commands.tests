@@ -38,7 +38,7 @@ test "solve and shorten print steps of just the length that they call shortest" 
     solution = solve(task, plenty).text
     expect solution.starts_with(shortest(fewest)) and lines_in(task, solution) == fewest
 
-    student = attempt.replay(task, transcript.write(sample.finished().steps, task.names))
+    student = attempt.replay(task, transcript.write(sample.finished().steps, task.names, Names()))
     shortened = shorten(task, student, plenty).text
     expect shortened.contains(shortest(fewest)) and lines_in(task, shortened) == fewest
 
@@ -55,7 +55,7 @@ test "hints count down from the plain model's number of lines, and lead to the g
   for seed in 0..100 {
     sample = random_sample(u64(2000 + seed), 2, 1, 6)
     task = as_challenge(sample)
-    var steps = transcript.write(sample.begun(3).steps, task.names)
+    var steps = transcript.write(sample.begun(3).steps, task.names, Names())
     fewest = fewest_lines(sample.paper, sample.given + sample.route[..3], sample.goals)
     for more in reverse 1..=fewest {
       text = hint(task, attempt.replay(task, steps), plenty).text
@@ -73,7 +73,7 @@ test "hints count down from the plain model's number of lines, and lead to the g
 test "the steps that check keeps pass the check, with nothing more to remove" (seed: u64) {
   sample = random_sample(seed, 2, 2, 5)
   task = as_challenge(sample)
-  student = attempt.replay(task, transcript.write(sample.finished().steps, task.names))
+  student = attempt.replay(task, transcript.write(sample.finished().steps, task.names, Names()))
   report = check(task, student)
   expect report.is_success
   (_, some(kept)) = report.text.cut_text("contributed nothing:\n\n") else return
@@ -189,4 +189,30 @@ test "however long one step is, each short step adds only a short row" (excess: 
   })
 
   expect sizes[1] - sizes[0] <= 20 * 100
+}
+
+// Names the goals as a transcript would like to name its own steps.
+fn with_named_goals(task: Challenge) -> Challenge {
+  var goal_names = Names()
+  for at, goal in task.goals {
+    goal_names.define("{if at == 1 { "l" } else { "P" }}{at + 4}", goal)
+  }
+
+  Challenge { ..task, goal_names }
+}
+
+test "naming the goals changes only the names in a solution" (seed: u64) {
+  plain = as_challenge(random_sample(seed, 2, 1, 4))
+  task = with_named_goals(plain)
+  named = attempt.replay(task, solve(task, plenty).text)
+  expect named.construction.steps
+    == attempt.replay(plain, solve(plain, plenty).text).construction.steps
+
+  for entry in named.entries {
+    if task.goal_names.label(entry.step.made()) is some(name) {
+      expect entry.name == name
+    } else {
+      expect not task.goal_names.has(entry.name)
+    }
+  }
 }

@@ -537,3 +537,82 @@ test "every command refuses the center of three points on one line" with scenari
     expect run_command(command, input: "") == refused("task:3: the three points are on one line")
   })
 }
+
+test "a missing goal is listed once, by its first name, whatever the student calls a step"
+    with scenarios {
+  with_tool(() => {
+    goals = """
+      goal point (28/17, 7/17)
+      goal h = perpendicular to AB through C
+      goal F = cross h AB
+      goal G = foot of C on AB
+      goal midpoint of A B
+      """
+    write_file("task", triangle + goals)
+    stdout = """
+      1  h = line C (2, 0)  3x + y = 6
+      2  F = cross h AB     (24/13, 6/13)
+
+      Goal not reached. Still missing:
+        the point F: (28/17, 7/17)
+        the line h: 4x + y = 7
+        the point (2, 1/2)
+
+      """
+    expect run_command("check task -", input: "h = line C (2, 0)\nF = cross h AB\n")
+      == CommandResult { exit_code: 1, stdout }
+  })
+}
+
+test "solve calls a goal by its name, and pays no heed to a let's" with scenarios {
+  with_tool(() => {
+    write_file("task", triangle + "let l1 = perpendicular to AB through C\ngoal P1 = cross l1 AB\n")
+    stdout = """
+      # Shortest, with 3 lines: every shorter construction has been ruled out.
+      l1 = line A (0, 1)
+      l2 = line B (1, 2)
+      P2 = cross l1 l2
+      l3 = line (2, 0) P2
+      P1 = cross AB l3
+
+      """
+    expect run_command("solve task") == CommandResult { stdout }
+  })
+}
+
+test "automatic names skip a goal's second name, and that of a goal that needs no step"
+    with scenarios {
+  with_tool(() => {
+    write_file("task", "grid 1 1\ngoal l1 = (0, 0)\ngoal M = (1/2, 1/2)\ngoal l3 = M\n")
+    stdout = """
+      # Shortest, with 2 lines: every shorter construction has been ruled out.
+      l2 = line (1, 0) (0, 1)
+      l4 = line (0, 0) (1, 1)
+      M = cross l2 l4
+
+      """
+    expect run_command("solve task") == CommandResult { stdout }
+  })
+}
+
+const named_thirds = "grid 4 3\nA = (0, 1)\nB = (4, 2)\nAB = line A B\ngoal M = 1/3 from A to B\ngoal N = midpoint of M B\n"
+
+test "a hint calls a goal by its name, unless the student has taken it" with scenarios {
+  with_tool(() => {
+    write_file("task", named_thirds)
+    stdout = "# No more lines are needed. Next:\nP1 = cross AB M\nN = cross AB e\n"
+    expect run_command("hint task -", input: "M = line (1, 2) (2, 0)\ne = line (2, 3) (3, 1)\n")
+      == CommandResult { stdout }
+  })
+}
+
+test "shorten calls the goals by their names only in steps that it found" with scenarios {
+  with_tool(() => {
+    write_file("task", named_thirds)
+    expect run_command("shorten task answer") == run_command("shorten thirds answer")
+
+    // The detour has an M of its own, which goes with its steps.
+    expect run_command("shorten task detour").stdout
+      .ends_with("\nM = cross AB l1\nl2 = line (1, 0) (2, 1)\nN = cross AB l2\n")
+  })
+}

@@ -20,6 +20,8 @@ pub fn Names.define(edit self, name: Str, item: Item) {
   if not @labels.has(item) { @labels[item] = name }
 }
 
+pub fn Names.has(self, name: Str) -> Bool { @items.has(name) }
+
 pub fn Names.find(self, name: Str) -> Item? { @items.get(name) }
 
 pub fn Names.label(self, item: Item) -> Text? { @labels.get(item) }
@@ -75,7 +77,7 @@ pub fn Statement.eat(edit self, keyword: Str) -> Bool { @scanner.eat_keyword(key
 pub fn Statement.eat_opening(edit self, keyword: Str, names: Names) -> Bool {
   var ahead = copy @scanner
   if not ahead.eat_keyword(keyword, name_bytes) { return false }
-  if ahead.skip_to_token() is none and names.find(keyword) is not none { return false }
+  if ahead.skip_to_token() is none and names.has(keyword) { return false }
   @scanner = ahead
   true
 }
@@ -105,7 +107,7 @@ pub fn Statement.is_at_definition(self) -> Bool {
 pub fn Statement.new_name(edit self, names: Names) -> Text {
   name = @name() else fail @mistake("expected a name, which begins with a letter")
   if not @scanner.eat_token("=") { fail @mistake("expected `=` after {name}") }
-  if names.find(name) is not none { fail @mistake("the name {name} is already taken") }
+  if names.has(name) { fail @mistake("the name {name} is already taken") }
   name
 }
 
