@@ -13,6 +13,7 @@ pub data Challenge {
   names: Names,                 // of the given figure
   goals: List<Item>,            // none is listed twice
   goal_names: Names = Names(),  // for reports, since a step can't refer to a goal
+  rows: List<Row> = [],         // in the order of the file
 }
 
 // A student starts with what's `given`. The other two only put a name to something, or ask for it.
@@ -45,7 +46,7 @@ pub fn parse(text: Str) -> Challenge {
     invariant are_lines_across(challenge.paper, challenge.goals)
     invariant challenge.paper.covers_given_points()
 
-    for row in challenge.read_rows(edit statement, scope) {
+    for row in take challenge.read_rows(edit statement, scope) {
       if row.name is some(name) { scope.define(name, row.item) }
       challenge.add(row)
     }
@@ -121,7 +122,7 @@ fn read_role(edit statement: Statement) -> Role {
   if statement.eat("goal") { :goal } else if statement.eat("let") { :let } else { :given }
 }
 
-fn Challenge.add(edit self, row: Row) {
+fn Challenge.add(edit self, take row: Row) {
   match row.role {
     :given => @give(row.name else panic("only a goal may have no name"), row.item)
     :let => {}
@@ -130,6 +131,8 @@ fn Challenge.add(edit self, row: Row) {
       if row.name is some(name) { @goal_names.define(name, row.item) }
     }
   }
+
+  @rows.push(row)
 }
 
 fn Challenge.read_given(self, edit statement: Statement, scope: Names) -> Item {

@@ -9,6 +9,19 @@ import ./transcript
 
 pub data Report { text: Text, is_success: Bool }
 
+// Lists the figure, for the setter to plot.
+pub fn show(challenge: Challenge) -> Report {
+  var text = ""
+  for row in challenge.rows {
+    label = if row.name is some(name) { " {name}" } else { "" }
+    is_known = row.role is :goal and challenge.paper.has(row.item)
+    remark = if is_known { ", known from the start" } else { "" }
+    text.add("{row.role.name}{label}: {row.item.exact_text()}{remark}\n")
+  }
+
+  Report { text, is_success: true }
+}
+
 pub fn check(challenge: Challenge, attempt: Attempt) -> Report {
   claim result.is_success == attempt.construction.reaches(challenge.goals)
 

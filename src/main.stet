@@ -13,6 +13,7 @@ type Command =
   | hint(challenge: cli.File, steps: cli.FileOrDash?, Bound)    // suggest the next line
   | shorten(challenge: cli.File, steps: cli.FileOrDash, Bound)  // look for a shorter construction
   | solve(challenge: cli.File, Bound)                           // find a shortest construction
+  | show(challenge: cli.File)                                   // list the figure and the goals
 
 // How much the search may do, in millions of operations.
 type Effort = Int where 1 <= it <= Int.max_value() / 1_000_000
@@ -57,6 +58,7 @@ fn run(command: Command) -> Report {
       :hint(_, _, _) => commands.hint returned result
       :shorten(_, _, _) => commands.shorten returned result
       :solve(_, _) => commands.solve returned result
+      :show(_) => commands.show returned result
     }
   }
 
@@ -81,6 +83,7 @@ fn run(command: Command) -> Report {
     }
     :solve(challenge_file, bound) =>
       commands.solve(read_challenge(challenge_file), bound.operations())
+    :show(challenge_file) => commands.show(read_challenge(challenge_file))
   }
 }
 

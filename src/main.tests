@@ -415,7 +415,8 @@ test "a file that can't be read or understood exits with 2" with scenarios {
 }
 
 test "every command refuses a goal line that can't be drawn on the paper" with scenarios {
-  command = each("check task -", "hint task", "hint task -", "shorten task -", "solve task")
+  command =
+    each("check task -", "hint task", "hint task -", "shorten task -", "solve task", "show task")
   (task, message) = each(
     (
       "grid 4 3\nA = (0, 0)\nB = (4, 1)\nC = (1, 3)\nBC = line B C\ngoal parallel to BC through A\n",
@@ -528,7 +529,7 @@ test "a student can't use what let or goal names" with scenarios {
 }
 
 test "every command refuses the center of three points on one line" with scenarios {
-  command = each("check task -", "hint task", "shorten task -", "solve task")
+  command = each("check task -", "hint task", "shorten task -", "solve task", "show task")
   with_tool(() => {
     write_file(
       "task",
@@ -614,5 +615,83 @@ test "shorten calls the goals by their names only in steps that it found" with s
     // The detour has an M of its own, which goes with its steps.
     expect run_command("shorten task detour").stdout
       .ends_with("\nM = cross AB l1\nl2 = line (1, 0) (2, 1)\nN = cross AB l2\n")
+  })
+}
+
+test "show lists each definition and each goal" with scenarios {
+  with_tool(() => {
+    task = """
+      grid 6 5 ruled
+      A = (0, 0)
+      B = (6, 1)
+      C = (2, 4)
+      AB = line A B
+      F = foot of C on AB
+      let h = perpendicular to AB through C
+      let R = reflection of C in AB
+      let S = quarter turn of C about B
+      p = parallel to AB through C
+      goal H = orthocenter of A B C
+      goal O = circumcenter of A B C
+      goal centroid of A B C
+      goal b = perpendicular bisector of A C
+      goal midpoint of A C
+      goal divide B C into 3
+      goal point 3/4 from R to C
+      goal X = cross p x0
+      Y = X
+      """
+    write_file("task", task)
+    stdout = """
+      given A: (0, 0)
+      given B: (6, 1)
+      given C: (2, 4)
+      given AB: x - 6y = 0
+      given F: (96/37, 16/37)
+      let h: 6x + y = 16
+      let R: (118/37, -116/37)
+      let S: (3, -3)
+      given p: x - 6y = -22
+      goal H: (24/11, 32/11)
+      goal O: (32/11, 23/22)
+      goal: (8/3, 5/3)
+      goal b: x + 2y = 5
+      goal: (1, 2), known from the start
+      goal: (14/3, 2)
+      goal: (10/3, 3)
+      goal: (85/37, 82/37)
+      goal X: (0, 11/3), known from the start
+      given Y: (0, 11/3)
+
+      """
+    expect run_command("show task") == CommandResult { stdout }
+  })
+}
+
+test "show repeats a repeated goal, and marks only those that are known from the start"
+    with scenarios {
+  with_tool(() => {
+    task = """
+      grid 2 1 ruled
+      let M = (1/2, 1/2)
+      let Far = (3, 0)
+      goal M
+      goal N = M
+      goal line (0, 0) Far
+      d = line (0, 0) (2, 1)
+      goal cross d x1
+      """
+    write_file("task", task)
+    stdout = """
+      let M: (1/2, 1/2)
+      let Far: (3, 0)
+      goal: (1/2, 1/2)
+      goal N: (1/2, 1/2)
+      goal: y = 0, known from the start
+      given d: x - 2y = 0
+      goal: (1, 1/2)
+
+      """
+    expect run_command("show task") == CommandResult { stdout }
   })
 }
