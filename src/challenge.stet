@@ -47,7 +47,7 @@ pub fn parse(text: Str) -> Challenge {
     invariant challenge.paper.covers_given_points()
 
     for row in take challenge.read_rows(edit statement, scope) {
-      if row.name is some(name) { scope.define(name, row.item) }
+      if row.name is some(name) { scope.define_unlabeled(name, row.item) }
       challenge.add(row)
     }
 

@@ -14,10 +14,15 @@ pub type Names { items: Map<Text, Item>, labels: Map<Item, Text> }
 pub fn Names.new() -> Names { Names { items: Map(), labels: Map() } }
 
 pub fn Names.define(edit self, name: Str, item: Item) {
+  @define_unlabeled(name, item)
+  if not @labels.has(item) { @labels[item] = name }
+}
+
+// This is quicker, for a name that's only ever looked up.
+pub fn Names.define_unlabeled(edit self, name: Str, item: Item) {
   require not @items.has(name)
 
   @items[name] = item
-  if not @labels.has(item) { @labels[item] = name }
 }
 
 pub fn Names.has(self, name: Str) -> Bool { @items.has(name) }
