@@ -5,7 +5,7 @@
 import big { Integer }
 import ./factors { gcd3, greatest_common_factor }
 
-part proofs/geometry
+part proofs/geometry, proofs/descriptions
 
 pub data Fraction { top: Integer, bottom: Integer } where not bottom.is_zero()
 
@@ -34,6 +34,44 @@ pub spec fn same_place(p: Point, q: Point) -> Bool {
 // A line counts as parallel to itself.
 pub spec fn are_parallel(l: Line, m: Line) -> Bool {
   l.a.value() * m.b.value() == m.a.value() * l.b.value()
+}
+
+// The vector from p to q is (dx, dy) / (p.w q.w).
+spec fn dx(p: Point, q: Point) -> Int { q.x.value() * p.w.value() - p.x.value() * q.w.value() }
+
+spec fn dy(p: Point, q: Point) -> Int { q.y.value() * p.w.value() - p.y.value() * q.w.value() }
+
+// The vector from p to `middle` equals the one from there to q.
+spec fn is_halfway(middle: Point, p: Point, q: Point) -> Bool {
+  dx(p, middle) * q.w.value() == dx(middle, q) * p.w.value()
+    and dy(p, middle) * q.w.value() == dy(middle, q) * p.w.value()
+}
+
+// The vector from p to q is at right angles to the line, or is 0.
+spec fn is_square_to(p: Point, q: Point, line: Line) -> Bool {
+  dx(p, q) * line.b.value() == dy(p, q) * line.a.value()
+}
+
+// The vectors from p to q and from r to s are at right angles, or one is 0.
+spec fn are_square(p: Point, q: Point, r: Point, s: Point) -> Bool {
+  dx(p, q) * dx(r, s) + dy(p, q) * dy(r, s) == 0
+}
+
+spec fn is_equidistant(point: Point, p: Point, q: Point) -> Bool {
+  (dx(point, p) * dx(point, p) + dy(point, p) * dy(point, p)) * q.w.value() * q.w.value()
+    == (dx(point, q) * dx(point, q) + dy(point, q) * dy(point, q)) * p.w.value() * p.w.value()
+}
+
+// The vectors from the center to the three corners add up to 0.
+spec fn balances(center: Point, p: Point, q: Point, r: Point) -> Bool {
+  (pw, qw, rw) = (p.w.value(), q.w.value(), r.w.value())
+  dx(center, p) * qw * rw + dx(center, q) * pw * rw + dx(center, r) * pw * qw == 0
+    and dy(center, p) * qw * rw + dy(center, q) * pw * rw + dy(center, r) * pw * qw == 0
+}
+
+// This includes two or three that are the same.
+spec fn are_in_line(p: Point, q: Point, r: Point) -> Bool {
+  dx(p, q) * dy(p, r) == dy(p, q) * dx(p, r)
 }
 
 // Returns ad - bc.
@@ -170,7 +208,11 @@ pub fn fraction(top: Int, bottom: Int) -> Fraction {
   Fraction { top: Integer.from_int(top), bottom: Integer.from_int(bottom) }
 }
 
-pub fn midpoint(p: Point, q: Point) -> Point { point_along(p, q, fraction(1, 2)) }
+pub fn midpoint(p: Point, q: Point) -> Point {
+  claim is_halfway(result, p, q)
+
+  point_along(p, q, fraction(1, 2))
+}
 
 // Returns the line through `point` that's at right angles to the vector (a, b).
 fn line_with_normal(a: Integer, b: Integer, point: Point) -> Line {
@@ -195,15 +237,27 @@ pub fn Line.perpendicular_through(self, point: Point) -> Line {
 
 // Returns the foot of the perpendicular from `point`.
 pub fn Line.foot_of(self, point: Point) -> Point {
+  claim lies_on(result, self) and is_square_to(point, result, self)
+
   crossing(self, @perpendicular_through(point)) else panic("a perpendicular isn't parallel")
 }
 
 pub fn Line.reflection_of(self, point: Point) -> Point {
-  point_along(point, @foot_of(point), fraction(2, 1))
+  claim is_square_to(point, result, self)
+  claim any middle: Point { lies_on(middle, self) and is_halfway(middle, point, result) }
+
+  foot = @foot_of(point)
+  reflection = point_along(point, foot, fraction(2, 1))
+  proof twice_as_far(point, foot, reflection, self)
+  reflection
 }
 
 // Turns counterclockwise, so about (0, 0) it takes (1, 0) to (0, 1).
 pub fn quarter_turn(point: Point, center: Point) -> Point {
+  // The vector (x, y) from the center becomes (-y, x).
+  claim dx(center, result) * point.w.value() == -dy(center, point) * result.w.value()
+  claim dy(center, result) * point.w.value() == dx(center, point) * result.w.value()
+
   reduced_point(
     center.x.add(center.y).mul(point.w).sub(point.y.mul(center.w)),
     center.y.sub(center.x).mul(point.w).add(point.x.mul(center.w)),
@@ -211,25 +265,71 @@ pub fn quarter_turn(point: Point, center: Point) -> Point {
   )
 }
 
+// Returns the line through `point` that's at right angles to the segment from p to q.
+fn line_square_to(p: Point, q: Point, point: Point) -> Line? {
+  claim (result is none) == same_place(p, q)
+  claim if result is some(line) { lies_on(point, line) and is_square_to(p, q, line) }
+
+  segment = try line_through(p, q)
+  line = segment.perpendicular_through(point)
+  proof square_to_segment(p, q, segment, line)
+  line
+}
+
 // Returns the perpendicular bisector, or none if the two points are the same.
 pub fn bisector(p: Point, q: Point) -> Line? {
-  segment = try line_through(p, q)
-  segment.perpendicular_through(midpoint(p, q))
+  claim (result is none) == same_place(p, q)
+  claim if result is some(line) { is_square_to(p, q, line) }
+  claim every point: Point {
+    if result is some(line) { lies_on(point, line) == is_equidistant(point, p, q) }
+  }
+
+  middle = midpoint(p, q)
+  line = try line_square_to(p, q, middle)
+  prove every point: Point { lies_on(point, line) == is_equidistant(point, p, q) } by {
+    on_square_line(p, q, line, middle, point)
+    square_at_the_middle(p, q, middle, point)
+  }
+
+  line
 }
 
 // Like the other centers, this is none if the three points are on one line.
 pub fn centroid(p: Point, q: Point, r: Point) -> Point? {
-  side = try line_through(q, r)
-  if side.contains(p) { none } else { point_along(p, midpoint(q, r), fraction(2, 3)) }
+  claim (result is none) == are_in_line(p, q, r)
+  claim if result is some(center) { balances(center, p, q, r) }
+
+  side = try line_through(p, q)
+  proof third_point_on_line(p, q, r, side)
+  if side.contains(r) { return none }
+  middle = midpoint(p, q)
+  center = point_along(r, middle, fraction(2, 3))
+  proof two_thirds_of_a_median(p, q, r, middle, center)
+  center
 }
 
 pub fn orthocenter(p: Point, q: Point, r: Point) -> Point? {
-  (pq, pr) = (try line_through(p, q), try line_through(p, r))
-  crossing(pq.perpendicular_through(r), pr.perpendicular_through(q))
+  claim (result is none) == are_in_line(p, q, r)
+  claim if result is some(center) {
+    are_square(center, p, q, r) and are_square(center, q, p, r) and are_square(center, r, p, q)
+  }
+
+  (l, m) = (try line_square_to(p, q, r), try line_square_to(p, r, q))
+  proof square_to_two_sides(p, q, r, l, m)
+  center = try crossing(l, m)
+  proof altitudes_meet(p, q, r, l, m, center)
+  center
 }
 
 pub fn circumcenter(p: Point, q: Point, r: Point) -> Point? {
-  crossing(try bisector(p, q), try bisector(p, r))
+  claim (result is none) == are_in_line(p, q, r)
+  claim if result is some(center) {
+    is_equidistant(center, p, q) and is_equidistant(center, p, r)
+  }
+
+  (l, m) = (try bisector(p, q), try bisector(p, r))
+  proof square_to_two_sides(p, q, r, l, m)
+  crossing(l, m)
 }
 
 fn fraction_text(top: Integer, bottom: Integer) -> Text {
