@@ -29,9 +29,46 @@ spec fn are_lines_across(paper: Paper, goals: [Item]) -> Bool {
   }
 }
 
+// All that's on the paper was printed there, or is in a row that gives it.
+spec fn Challenge.gives_only_givens(self, printed: Set<Item>) -> Bool {
+  every item in @paper.given {
+    printed.has(item) or any row in @rows { row.role is :given and row.item == item }
+  }
+}
+
+// A step can use the name of each row that's given, and of no other row.
+spec fn Challenge.names_only_givens(self) -> Bool {
+  every row in @rows {
+    if row.name is some(name) { @names.has(name) == (row.role is :given) }
+  }
+}
+
+spec fn Challenge.is_named_within(self, scope: Names) -> Bool {
+  (every name: Text {
+    if @names.has(name) { scope.has(name) }
+  })
+    and every row in @rows {
+      if row.name is some(name) { scope.has(name) }
+    }
+}
+
+spec fn is_well_placed(row: Row, paper: Paper) -> Bool {
+  match row.item {
+    :point(point) => row.role is :let or paper.covers(point)
+    :line(line) => row.role is not :goal or paper.has_two_points_of(line)
+  }
+}
+
 pub fn parse(text: Str) -> Challenge {
   claim if succeeds { are_lines_across(result.paper, result.goals) }
   claim if succeeds { result.paper.covers_given_points() }
+
+  // Naming something by `let` or `goal` never makes it available.
+  claim every read_grid(_) returned grid {
+    if succeeds {
+      result.gives_only_givens(grid.paper.given) and result.names_only_givens()
+    }
+  }
 
   var statements = notation.statements(text)
   if statements.is_empty() {
@@ -39,18 +76,17 @@ pub fn parse(text: Str) -> Challenge {
   }
 
   var challenge = read_grid(edit statements[0])
+  spec printed = challenge.paper.given
 
   // Later statements may use every name, but a student may only use `challenge.names`.
   var scope = copy challenge.names
   for edit statement in statements[1..] {
     invariant are_lines_across(challenge.paper, challenge.goals)
     invariant challenge.paper.covers_given_points()
+    invariant challenge.gives_only_givens(printed)
+    invariant challenge.names_only_givens() and challenge.is_named_within(scope)
 
-    for row in take challenge.read_rows(edit statement, scope) {
-      if row.name is some(name) { scope.define_unlabeled(name, row.item) }
-      challenge.add(row)
-    }
-
+    challenge.add_all(challenge.read_rows(edit statement, scope), edit scope)
     statement.end()
   }
 
@@ -64,7 +100,7 @@ pub fn parse(text: Str) -> Challenge {
 
 fn read_grid(edit statement: Statement) -> Challenge {
   claim if succeeds {
-    result.goals.is_empty() and result.paper.covers_given_points()
+    result.goals.is_empty() and result.rows.is_empty() and result.paper.covers_given_points()
   }
 
   if not statement.eat("grid") {
@@ -97,6 +133,10 @@ fn ruling(from: (Int, Int), to: (Int, Int)) -> Item {
 
 // Only `goal divide` has more than one row.
 fn Challenge.read_rows(self, edit statement: Statement, scope: Names) -> List<Row> {
+  claim if succeeds {
+    every row in result { is_well_placed(row, @paper) }
+  }
+
   role = read_role(edit statement)
   if role is :goal and not statement.is_at_definition() {
     return @read_unnamed_goal(edit statement, scope).map(item => Row { role, name: none, item })
@@ -122,20 +162,46 @@ fn read_role(edit statement: Statement) -> Role {
   if statement.eat("goal") { :goal } else if statement.eat("let") { :let } else { :given }
 }
 
-fn Challenge.add(edit self, take row: Row) {
-  match row.role {
-    :given => @give(row.name else panic("only a goal may have no name"), row.item)
-    :let => {}
-    :goal => {
-      @goals.push(row.item)
-      if row.name is some(name) { @goal_names.define(name, row.item) }
-    }
+fn Challenge.add_all(edit self, take rows: List<Row>, edit scope: Names) {
+  proved require every row in rows { is_well_placed(row, @paper) }
+  proved require are_lines_across(@paper, @goals) and @paper.covers_given_points()
+  claim are_lines_across(@paper, @goals) and @paper.covers_given_points()
+  claim every printed: Set<Item> {
+    if (old self).gives_only_givens(printed) { @gives_only_givens(printed) }
   }
 
-  @rows.push(row)
+  claim if (old self).names_only_givens() and (old self).is_named_within(old scope) {
+    @names_only_givens() and @is_named_within(scope)
+  }
+
+  for row in take rows {
+    invariant @paper.width == old @paper.width and @paper.height == old @paper.height
+    invariant are_lines_across(old @paper, @goals) and @paper.covers_given_points()
+    invariant every printed: Set<Item> {
+      if (old self).gives_only_givens(printed) { @gives_only_givens(printed) }
+    }
+
+    invariant if (old self).names_only_givens() and (old self).is_named_within(old scope) {
+      @names_only_givens() and @is_named_within(scope)
+    }
+
+    if row.name is some(name) { scope.define_unlabeled(name, row.item) }
+    match row.role {
+      :given => @give(row.name else panic("only a goal may have no name"), row.item)
+      :let => {}
+      :goal => {
+        @goals.push(row.item)
+        if row.name is some(name) { @goal_names.define(name, row.item) }
+      }
+    }
+
+    @rows.push(row)
+  }
 }
 
 fn Challenge.read_given(self, edit statement: Statement, scope: Names) -> Item {
+  claim if succeeds and result is :point(point) { @paper.covers(point) }
+
   if not statement.eat_opening("line", scope) { return @read_on_paper(edit statement, scope) }
   p = @read_given_point(edit statement, scope)
   :line(description.joined(p, @read_given_point(edit statement, scope), statement))
@@ -181,6 +247,7 @@ fn Challenge.across_paper(self, line: Line, statement: Statement) -> Item {
 // Reads a description of something to be given or asked for.
 fn Challenge.read_on_paper(self, edit statement: Statement, scope: Names) -> Item {
   claim if succeeds { are_lines_across(@paper, [result]) }
+  claim if succeeds and result is :point(point) { @paper.covers(point) }
 
   // A line that has been read is refused exactly when it lacks two points on the paper.
   claim every description.read(_, _) returned item {
@@ -205,6 +272,11 @@ fn Challenge.read_on_paper(self, edit statement: Statement, scope: Names) -> Ite
 
 fn Challenge.read_unnamed_goal(self, edit statement: Statement, scope: Names) -> List<Item> {
   claim if succeeds { are_lines_across(@paper, result) }
+  claim if succeeds {
+    every goal in result {
+      if goal is :point(point) { @paper.covers(point) }
+    }
+  }
 
   if statement.eat_opening("divide", scope) {
     return read_division(edit statement, scope).map(point => @on_paper(point, statement))
