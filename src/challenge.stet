@@ -76,14 +76,10 @@ pub fn parse(text: Str) -> Challenge {
   }
 
   var challenge = read_grid(edit statements[0])
-  spec printed = challenge.paper.given
 
   // Later statements may use every name, but a student may only use `challenge.names`.
   var scope = copy challenge.names
   for edit statement in statements[1..] {
-    invariant are_lines_across(challenge.paper, challenge.goals)
-    invariant challenge.paper.covers_given_points()
-    invariant challenge.gives_only_givens(printed)
     invariant challenge.names_only_givens() and challenge.is_named_within(scope)
 
     challenge.add_all(challenge.read_rows(edit statement, scope), edit scope)

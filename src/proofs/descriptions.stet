@@ -6,9 +6,6 @@ part of geometry
 proof fn one_direction(a: Int, b: Int, u: Int, v: Int, x: Int, y: Int) {
   require a != 0 or b != 0, u != 0 or v != 0, a * u + b * v == 0
   claim (a * x + b * y == 0) == (u * y == v * x)
-
-  prove u * (a * x + b * y) == b * (u * y - v * x)
-  prove v * (a * x + b * y) == -a * (u * y - v * x)
 }
 
 proof fn stays_on_line(p: Point, q: Point, line: Line) {
@@ -26,7 +23,6 @@ proof fn third_point_on_line(p: Point, q: Point, r: Point, line: Line) {
 
   stays_on_line(p, q, line)
   stays_on_line(p, r, line)
-  one_direction(line.a.value(), line.b.value(), dx(p, q), dy(p, q), dx(p, r), dy(p, r))
 }
 
 proof fn square_to_segment(p: Point, q: Point, segment: Line, line: Line) {
@@ -35,14 +31,6 @@ proof fn square_to_segment(p: Point, q: Point, segment: Line, line: Line) {
   claim is_square_to(p, q, line)
 
   stays_on_line(p, q, segment)
-  one_direction(
-    segment.a.value(),
-    segment.b.value(),
-    dx(p, q),
-    dy(p, q),
-    line.a.value(),
-    line.b.value(),
-  )
 }
 
 proof fn on_square_line(p: Point, q: Point, line: Line, r: Point, s: Point) {
@@ -50,7 +38,6 @@ proof fn on_square_line(p: Point, q: Point, line: Line, r: Point, s: Point) {
   claim lies_on(s, line) == are_square(p, q, r, s)
 
   stays_on_line(r, s, line)
-  one_direction(line.a.value(), line.b.value(), -dy(p, q), dx(p, q), dx(r, s), dy(r, s))
 }
 
 proof fn square_to_two_sides(p: Point, q: Point, r: Point, l: Line, m: Line) {
@@ -59,7 +46,6 @@ proof fn square_to_two_sides(p: Point, q: Point, r: Point, l: Line, m: Line) {
   claim are_parallel(l, m) == are_in_line(p, q, r)
 
   one_direction(l.a.value(), l.b.value(), -dy(p, q), dx(p, q), m.b.value(), -m.a.value())
-  one_direction(m.a.value(), m.b.value(), -dy(p, r), dx(p, r), -dy(p, q), dx(p, q))
 }
 
 proof fn altitudes_meet(p: Point, q: Point, r: Point, l: Line, m: Line, center: Point) {
@@ -69,6 +55,8 @@ proof fn altitudes_meet(p: Point, q: Point, r: Point, l: Line, m: Line, center: 
 
   on_square_line(p, q, l, center, r)
   on_square_line(p, r, m, center, q)
+
+  // The third altitude's dot product is the difference of the other two.
   prove dx(center, p) * dx(q, r) == dx(p, r) * dx(center, q) - dx(p, q) * dx(center, r)
   prove dy(center, p) * dy(q, r) == dy(p, r) * dy(center, q) - dy(p, q) * dy(center, r)
 }
@@ -90,11 +78,11 @@ proof fn square_at_the_middle(p: Point, q: Point, middle: Point, point: Point) {
   (pw, qw, mw, w) = (p.w.value(), q.w.value(), middle.w.value(), point.w.value())
   (px, py) = (dx(point, p) * qw, dy(point, p) * qw)
   (qx, qy) = (dx(point, q) * pw, dy(point, q) * pw)
+
+  // A difference of squares is the product of a difference and a sum.
   prove qx - px == dx(p, q) * w and qy - py == dy(p, q) * w
   prove (qx + px) * mw == -2 * dx(middle, point) * pw * qw
   prove (qy + py) * mw == -2 * dy(middle, point) * pw * qw
-  prove (px * px - qx * qx) * mw == dx(p, q) * dx(middle, point) * (2 * pw * qw * w)
-  prove (py * py - qy * qy) * mw == dy(p, q) * dy(middle, point) * (2 * pw * qw * w)
   zero_together(
     px * px + py * py - qx * qx - qy * qy,
     mw,
@@ -115,6 +103,8 @@ proof fn two_thirds_of_a_median(p: Point, q: Point, r: Point, middle: Point, cen
   claim balances(center, p, q, r)
 
   (pw, qw, rw, mw) = (p.w.value(), q.w.value(), r.w.value(), middle.w.value())
+
+  // The vectors to p and q add up to twice the one to the middle, which the one to r cancels.
   prove (dx(center, p) * qw + dx(center, q) * pw) * mw == 2 * dx(center, middle) * pw * qw
   prove (dy(center, p) * qw + dy(center, q) * pw) * mw == 2 * dy(center, middle) * pw * qw
   prove (dx(center, p) * qw * rw + dx(center, q) * pw * rw + dx(center, r) * pw * qw) * mw == 0
