@@ -216,3 +216,10 @@ test "naming the goals changes only the names in a solution" (seed: u64) {
     }
   }
 }
+
+test "the search crosses a given line that passes through no known point" {
+  task = challenge.parse(
+    "grid 2 1\nd = line (0, 0) (2, 1)\np = parallel to d through (0, 1/7)\nlet x1 = line (1, 0) (1, 1)\ngoal X = cross p x1"
+  )
+  expect solve(task, plenty).text == shortest(1) + "l1 = line (1, 0) (1, 1)\nX = cross p l1\n"
+}

@@ -68,3 +68,35 @@ printf 'grid 1 3 ruled\ngoal point (1/%s7, 1)\n' "$power" > near
 expect 0 'Goal reached with 400 lines' check exact deep
 expect 1 'Goal not reached' check near deep
 expect 0 'but a shorter one may exist' shorten exact deep
+
+# Each description is exact with 2,000-digit fractions, so two ways to one point agree.
+sevens=$(printf '%02000d' 0 | tr 0 7)
+cat > triangle <<END
+grid 60 60
+A = (1/${sevens}1, 1/${sevens}3)
+B = (60, 1/${sevens}7)
+C = (1/${sevens}9, 60)
+AB = line A B
+G = centroid of A B C
+let H = orthocenter of A B C
+let O = circumcenter of A B C
+goal Euler = 1/3 from O to H
+let F = foot of C on AB
+let R = reflection of C in AB
+goal Back = 2 from R to F
+let S = quarter turn of B about A
+let T = quarter turn of S about A
+let m = perpendicular bisector of T B
+goal Middle = cross m AB
+END
+expect 0 'Goal reached with 0 lines' check triangle /dev/null
+expect 0 'known from the start' show triangle
+
+# 100,000 names, each of which uses the one before, are shown and stay out of a solution.
+awk 'BEGIN {
+  print "grid 2 2\nlet P0 = (1/2, 1/2)"
+  for (i = 1; i <= 100000; i++) printf "let P%d = quarter turn of P%d about (1, 1)\n", i, i - 1
+  print "goal M = P100000"
+}' > turns
+expect 0 'goal M: (1/2, 1/2)' show turns
+expect 0 'M = cross l1 l2' solve turns

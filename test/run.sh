@@ -34,3 +34,6 @@ fi
 
 expect_exit 0 "$PROGRAM" --help
 expect_text out usage
+
+expect_exit 0 "$PROGRAM" show "$examples/foot.challenge"
+expect_text out 'goal F: (28/17, 7/17)'
