@@ -21,6 +21,11 @@ pub data Attempt { construction: Construction, names: Names, entries: List<Entry
 pub data IllegalStep { line_number: Int, reason: Text }
 
 pub fn Attempt.new(challenge: Challenge) -> Attempt {
+  // A student starts with the given figure and its names, and nothing else.
+  claim identical(result.names, challenge.names)
+  claim identical(result.construction.paper, challenge.paper)
+    and result.construction.steps.is_empty()
+
   Attempt { construction: Construction(challenge.paper), names: challenge.names, entries: [] }
 }
 

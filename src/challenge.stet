@@ -161,6 +161,7 @@ fn read_role(edit statement: Statement) -> Role {
 fn Challenge.add_all(edit self, take rows: List<Row>, edit scope: Names) {
   proved require every row in rows { is_well_placed(row, @paper) }
   proved require are_lines_across(@paper, @goals) and @paper.covers_given_points()
+  claim @rows == old @rows + old rows
   claim are_lines_across(@paper, @goals) and @paper.covers_given_points()
   claim every printed: Set<Item> {
     if (old self).gives_only_givens(printed) { @gives_only_givens(printed) }
