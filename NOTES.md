@@ -27,8 +27,8 @@ None.
   this sheet.
 - Length is the number of lines drawn. Marking a crossing is free, and so is the given figure.
 - Given points and goal points have to be on the paper. What `let` names may lie anywhere.
-- A given `line P Q` needs grid points, or points that were given earlier, under whatever name. Every
-  given line runs across the whole sheet, so a given segment never needs extending.
+- A given `line P Q` needs grid points, or points that were given earlier, under whatever name.
+  Every given line runs across the whole sheet, so a given segment never needs extending.
 - A given line or a goal line that "misses the paper" or "only touches a corner of the paper" is a
   mistake in the challenge. One along an edge is accepted, and so is one that cuts off a corner,
   however small the piece. The points that describe it may lie off the paper.
@@ -41,13 +41,13 @@ None.
   called `midpoint`, `M = midpoint` is that point, and `M = midpoint of A B` is still a midpoint.
 - One mistake refuses the whole challenge, in every command. Of several, the first is reported.
 - Numbers are whole or fractions, of any length. A decimal such as 0.333 is refused.
-- A name begins with an ASCII letter, may go on with letters, digits, `_` and `'`, and is defined once,
-  whether by a given, a `let` or a `goal`. Nothing in a challenge can be called `goal`.
+- A name begins with an ASCII letter, may go on with letters, digits, `_` and `'`, and is defined
+  once, whether by a given, a `let` or a `goal`. Nothing in a challenge can be called `goal`.
 - Names from `let` and `goal` are unknown in a student's steps. A student may give one to any step,
   and only what that step makes counts.
-- A goal's name is the first that a `goal NAME =` gave it, so `goal H` alone gives it none. A missing
-  goal is listed once, under that name. In steps that the search finds it gets that name, or an
-  automatic one if the steps that a hint continues have taken it. Automatic names skip every name
+- A goal's name is the first that a `goal NAME =` gave it, so `goal H` alone gives it none. A
+  missing goal is listed once, under that name. In steps that the search finds it gets that name, or
+  an automatic one if the steps that a hint continues have taken it. Automatic names skip every name
   that a `goal` gave, but not those from `let`.
 - `show` has a row each time that a goal is asked for. A goal that's one of the lines of `ruled`
   is "known from the start". A crossing of given lines isn't, unless it's a grid point or given.

@@ -43,6 +43,7 @@ spec fn Challenge.names_only_givens(self) -> Bool {
   }
 }
 
+// `scope` has every name so far, so a new name can't be one that a student already has.
 spec fn Challenge.is_named_within(self, scope: Names) -> Bool {
   (every name: Text {
     if @names.has(name) { scope.has(name) }
@@ -52,6 +53,7 @@ spec fn Challenge.is_named_within(self, scope: Names) -> Bool {
     }
 }
 
+// What keeps the given points and the goal lines on the paper when the row is added.
 spec fn is_well_placed(row: Row, paper: Paper) -> Bool {
   match row.item {
     :point(point) => row.role is :let or paper.covers(point)
