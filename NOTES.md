@@ -1,7 +1,10 @@
 # Notes
 
 ## Open questions about the spec
-None.
+- If every goal is known from the start and there are no steps, `hint` says "The goal has been
+  reached" without searching. `solve` still searches, as it always did, so with some 1,400 given
+  lines and `--effort 1` it finds no way. Should it print the empty construction? For now, "answers
+  as it does today" wins, since the hint had no way to find.
 
 ## Rules that must always hold
 1. Every line passes through two different points that were already available.
@@ -10,7 +13,8 @@ None.
 4. Removing the steps that contributed nothing never breaks a construction.
 5. A hint or a solution obeys the same rules as a student, and leads to the goal.
 6. A construction is called shortest only when all shorter ones have been ruled out. Likewise,
-   "can't be reached", "and no fewer" and "at least" are said only when they're true.
+   "can't be reached", "and no fewer" and "at least" are said only when they're true. What `solve`
+   says is true of every construction on the sheet, whether or not it goes on from the steps given.
 7. A goal line is refused exactly when it has fewer than two points on the paper, however narrowly
    and however long its fractions are.
 8. No goal line that a student could draw is ever refused.
@@ -18,6 +22,8 @@ None.
 10. Naming something by `let` or `goal` never makes it available to a student, a hint or a solution.
 11. A challenge that was accepted before there were descriptions gets the same answers, even if it
     uses one of their words, or `let`, as a name.
+12. Every construction that `solve` prints passes `check`, with nothing left to remove.
+13. `solve` prints a construction whenever `hint` finds a way with the same files and effort.
 
 ## Other rules that a user would notice
 - A grid has 1 to 60 squares each way, and `divide` takes 2 to 1,000 parts.
@@ -47,8 +53,9 @@ None.
   and only what that step makes counts.
 - A goal's name is the first that a `goal NAME =` gave it, so `goal H` alone gives it none. A
   missing goal is listed once, under that name. In steps that the search finds it gets that name, or
-  an automatic one if the steps that a hint continues have taken it. Automatic names skip every name
-  that a `goal` gave, but not those from `let`.
+  an automatic one if the steps that a hint or `solve` continues have taken it, even with a step
+  that's then left out. Automatic names skip every name that a `goal` gave, but not those from
+  `let`.
 - `show` has a row each time that a goal is asked for. A goal that's one of the lines of `ruled`
   is "known from the start". A crossing of given lines isn't, unless it's a grid point or given.
 - A line of a file ends with LF or CR LF.
@@ -64,6 +71,11 @@ None.
   student named for each crossing. Finding another route is `shorten`'s job.
 - A hint treats the lines that the student has drawn as free, so it may not lead to a construction
   that's shortest from a blank sheet.
+- `solve` with steps takes the whole way that the first hint has in mind. It then looks for a
+  shorter construction as `shorten` does, with the effort that's left. If there's one, it says so,
+  but still prints the one that goes on from the steps.
+- If `solve` finds no way on from the steps, it doesn't start over. Its "at least" is then the
+  hint's number of further lines, since the lines that were drawn may all be of no use.
 - The search holds at most 5 million points and lines, whose numbers in lowest terms are at most
   2^62. Beyond either, it rules out nothing further. It goes on looking without the numbers that are
   too large, so it may then stop for effort or memory, and give only that reason. More effort could
