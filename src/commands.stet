@@ -78,7 +78,7 @@ pub fn solve(challenge: Challenge, effort: Int) -> Report {
     }
   }
 
-  answer = solver.solve(Construction(challenge.paper), challenge.goals, effort)
+  (answer, _) = solver.solve(Construction(challenge.paper), challenge.goals, effort)
   work = answer.construction() else return Report { text: verdict(answer), is_success: false }
   Report {
     text: verdict(answer) + transcript.write(work.steps, challenge.names, challenge.goal_names),
@@ -155,7 +155,7 @@ pub fn hint(challenge: Challenge, attempt: Attempt, effort: Int) -> Report {
     return Report { text: "# The goal has been reached.\n", is_success: true }
   }
 
-  answer = solver.solve(start, challenge.goals, effort)
+  (answer, _) = solver.solve(start, challenge.goals, effort)
   work = answer.construction()
     else return Report { text: verdict(answer, start.line_count()), is_success: false }
 

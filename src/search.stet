@@ -8,13 +8,13 @@ import ./paper { Item }
 part proofs/search
 
 pub type Outcome =
-  | found(Construction, Int)  // the start with steps that reach the goals, and the effort left
-  | none_within_limit         // every way with up to `max_lines` has been ruled out
-  | impossible                // every way has been ruled out, however long
+  | found(Construction)  // the start with steps that reach the goals
+  | none_within_limit    // every way with up to `max_lines` has been ruled out
+  | impossible           // every way has been ruled out, however long
   | stopped(Stop)
 
 // Every way with fewer than `at_least` further lines has been ruled out, whatever the outcome.
-pub data Findings { outcome: Outcome, at_least: Int }
+pub data Findings { outcome: Outcome, at_least: Int, effort_left: Int }
 
 // Every construction that goes on from `start` to the goals has at least `count` lines in all.
 pub spec fn takes_at_least(count: Int, start: Construction, goals: [Item]) -> Bool {
@@ -28,16 +28,19 @@ pub spec fn is_out_of_reach(start: Construction, goals: [Item]) -> Bool {
 }
 
 pub fn search(start: Construction, goals: [Item], effort: Int, max_lines: Int? = none) -> Findings {
-  claim if result.outcome is :found(work, _) { completes(work, start, goals) }
-  claim if result.outcome is :found(work, _) { wastes_nothing(work.steps, goals, start.steps) }
+  claim if result.outcome is :found(work) { completes(work, start, goals) }
+  claim if result.outcome is :found(work) { wastes_nothing(work.steps, goals, start.steps) }
 
   // Nothing is missed, whatever the effort. src/proofs/ways.stet has the heart of the argument.
   claim takes_at_least(start.line_count() + result.at_least, start, goals)
   claim if result.outcome is :impossible { is_out_of_reach(start, goals) }
 
-  var at_least = 0
+  first_board = Board(start, goals, effort) catch stop {
+    return Findings { outcome: :stopped(stop), at_least: 0, effort_left: 0 }
+  }
+
+  var explorer = Explorer { board: first_board }, at_least = 0
   {
-    var explorer = Explorer { board: Board(start, goals, effort) }
     beginning = explorer.board.snapshot()
     var limit = explorer.board.lines_needed()
     spec first = explorer.board
@@ -56,7 +59,7 @@ pub fn search(start: Construction, goals: [Item], effort: Int, max_lines: Int? =
       spec sheet = explorer.board.sheet()
       if explorer.explore(limit, 0) {
         work = replay(start, explorer.board.lines_since(beginning), goals)
-        return Findings { outcome: :found(work, explorer.board.effort_left), at_least }
+        return Findings { outcome: :found(work), at_least, effort_left: explorer.board.effort_left }
       }
 
       proof too_few(first.sheet(), sheet, start, goals, limit + 1)
@@ -69,9 +72,10 @@ pub fn search(start: Construction, goals: [Item], effort: Int, max_lines: Int? =
     Findings {
       outcome: if explorer.has_hit_limit { :none_within_limit } else { :impossible },
       at_least,
+      effort_left: explorer.board.effort_left,
     }
   } catch stop {
-    Findings { outcome: :stopped(stop), at_least }
+    Findings { outcome: :stopped(stop), at_least, effort_left: explorer.board.effort_left }
   }
 }
 

@@ -12,7 +12,7 @@ fn findings_for(text: Str, effort: Int = plenty, max_lines: Int? = none) -> Find
 }
 
 fn Findings.lines(self) -> Int? {
-  if @outcome is :found(work, _) { work.line_count() } else { none }
+  if @outcome is :found(work) { work.line_count() } else { none }
 }
 
 const seventh = "grid 2 2\ngoal point (1/7, 3/7)"
@@ -38,6 +38,16 @@ test "a limit on lines rules out just that many" {
   expect findings_for(seventh, max_lines: 0).outcome is :none_within_limit
 }
 
+test "a search that finds nothing still says how much effort is left" {
+  (text, max_lines) =
+    each((seventh, 2), ("grid 1 1\nA = (1/100000000000000000000000, 1/3)\ngoal point (1/2, 0)", 9))
+  findings = findings_for(text, plenty, max_lines)
+  spent = plenty - findings.effort_left
+  expect findings.lines() is none
+  expect findings_for(text, spent, max_lines).outcome is not :stopped(:out_of_effort)
+  expect findings_for(text, spent - 1, max_lines).outcome is :stopped(:out_of_effort)
+}
+
 test "a search that runs out of effort never overstates what it ruled out" (effort: u16) {
   fewest = findings_for(seventh).at_least
   findings = findings_for(seventh, effort)
@@ -52,7 +62,7 @@ test "nothing is ruled out if a number was too large to search" {
   // Lines through A might help, and the search can't see A.
   figure = "grid 1 1\nA = ({huge}, 1/3)\n"
   expect findings_for(figure + "goal point (1/2, 0)")
-    is Findings { outcome: :stopped(:numbers_too_large), at_least: 0 }
+    is Findings { outcome: :stopped(:numbers_too_large), at_least: 0, .. }
   findings = findings_for(figure + "goal point (1/2, 1/2)")
   expect findings.lines() == 2 and findings.at_least == 0
 }
@@ -180,7 +190,7 @@ test "where the lines never run out, only as much is ruled out as in the plain m
       expect count == findings.at_least and count == fewest_lines(paper, [], goals)
       found += 1
     } else {
-      expect findings is Findings { outcome: :none_within_limit, at_least: 5 }
+      expect findings is Findings { outcome: :none_within_limit, at_least: 5, .. }
       expect not can_reach(paper, [], goals, 4)
       ruled_out += 1
     }

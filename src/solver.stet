@@ -33,11 +33,12 @@ pub spec fn is_justified(answer: Answer, start: Construction, goals: [Item]) -> 
 }
 
 // Extends `start` to the goals with as few lines as can be found. Counts include its own lines.
-pub fn solve(start: Construction, goals: [Item], effort: Int) -> Answer {
-  claim is_justified(result, start, goals)
+// Also returns the effort that's left.
+pub fn solve(start: Construction, goals: [Item], effort: Int) -> (Answer, Int) {
+  claim is_justified(result.0, start, goals)
 
   // Nobody is asked to draw a line for nothing, even by an answer that may not be the shortest.
-  claim if result.construction() is some(work) { wastes_nothing(work.steps, goals, start.steps) }
+  claim if result.0.construction() is some(work) { wastes_nothing(work.steps, goals, start.steps) }
 
   improve(start, goals, none, effort)
 }
@@ -62,31 +63,34 @@ pub fn shorten(known: Construction, goals: [Item], effort: Int) -> Answer {
     }
   }
 
-  improve(Construction(known.paper), goals, known, effort)
+  improve(Construction(known.paper), goals, known, effort).0
 }
 
-fn improve(start: Construction, goals: [Item], known: Construction?, effort: Int) -> Answer {
+fn improve(start: Construction, goals: [Item], known: Construction?, effort: Int) -> (Answer, Int) {
   proved require if known is some(work) { completes(work, start, goals) }
-  claim is_justified(result, start, goals)
+  claim is_justified(result.0, start, goals)
   claim if known is some(work) {
-    result.construction() is some(best) and best.line_count() <= work.line_count()
+    result.0.construction() is some(best) and best.line_count() <= work.line_count()
   }
 
-  claim if result.construction() is some(best) {
+  claim if result.0.construction() is some(best) {
     wastes_nothing(best.steps, goals, start.steps)
       or (known is some(work) and best.line_count() == work.line_count())
   }
 
   // Goals that are too hard together are often easy one by one, which gives a length to beat.
-  var best = known, effort_left = effort
+  var best = known, effort_left = effort, unspent = 0
   if goals.count(goal => not start.has(goal)) > 1 {
     effort_left -= effort / 4
-    best = shorter(best, one_by_one(start, goals, effort / 4))
+    if one_by_one(start, goals, effort / 4) is some((work, left)) {
+      (best, unspent) = (shorter(best, work), left)
+    }
   }
 
   drawn = start.line_count()
   max_lines = best.map(work => work.line_count() - drawn - 1)
-  judge(best, drawn, search.search(start, goals, effort_left, max_lines))
+  findings = search.search(start, goals, effort_left, max_lines)
+  (judge(best, drawn, findings), unspent + findings.effort_left)
 }
 
 // A tie goes to the first.
@@ -95,20 +99,22 @@ fn shorter(first: Construction?, second: Construction?) -> Construction? {
   if second is some(other) and other.line_count() < one.line_count() { second } else { first }
 }
 
-// Reaches each goal in turn, by the fewest lines from where the last one left off.
-fn one_by_one(start: Construction, goals: [Item], effort: Int) -> Construction? {
-  claim if result is some(work) { completes(work, start, goals) }
-  claim if result is some(work) { wastes_nothing(work.steps, goals, start.steps) }
+// Reaches each goal in turn, by the fewest lines from where the last one left off. Also returns the
+// effort that's left.
+fn one_by_one(start: Construction, goals: [Item], effort: Int) -> (Construction, Int)? {
+  claim if result is some((work, _)) { completes(work, start, goals) }
+  claim if result is some((work, _)) { wastes_nothing(work.steps, goals, start.steps) }
 
   var work = start, effort_left = effort
   for goal in goals {
     if work.has(goal) { continue }
-    :found(further, left) = search.search(work, [goal], effort_left).outcome else return none
-    (work, effort_left) = (further, left)
+    findings = search.search(work, [goal], effort_left)
+    :found(further) = findings.outcome else return none
+    (work, effort_left) = (further, findings.effort_left)
   }
 
   if not work.reaches(goals) { panic("a search keeps the steps that it starts from") }
-  work
+  (work, effort_left)
 }
 
 // Weighs a search for something shorter than `known`. It started from `drawn` lines.
@@ -124,7 +130,7 @@ fn judge(known: Construction?, drawn: Size, findings: Findings) -> Answer {
   // A search that wasn't stopped leaves a doubt only if it had to pass over large numbers.
   stop = if findings.outcome is :stopped(reason) { reason } else { Stop.numbers_too_large }
   doubt = Doubt { at_least: drawn + findings.at_least, stop }
-  found: Construction? = if findings.outcome is :found(work, _) { work } else { none }
+  found: Construction? = if findings.outcome is :found(work) { work } else { none }
   best = shorter(known, found) else {
     return if findings.outcome is :impossible { :impossible } else { :unknown(doubt) }
   }

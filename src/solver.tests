@@ -4,7 +4,7 @@ import ./model { fewest_lines, random_sample }
 
 fn answer_for(text: Str, effort: Int) -> Answer {
   task = challenge.parse(text)
-  solve(Construction(task.paper), task.goals, effort)
+  solve(Construction(task.paper), task.goals, effort).0
 }
 
 // Taken one by one, these goals need more lines than they do together.
@@ -18,15 +18,16 @@ test "goals that are too hard together are solved one by one" {
 test "a construction that's made one goal at a time is improved on" {
   task = challenge.parse(pair)
   start = Construction(task.paper)
-  separate = one_by_one(start, task.goals, 1_000_000) else panic("it's found")
+  (separate, _) = one_by_one(start, task.goals, 1_000_000) else panic("it's found")
   :shortest(together) = answer_for(pair, 1_000_000) else panic("it's found")
   expect together.line_count() < separate.line_count()
 }
 
 // Returns what a search finds, and the effort that it takes.
 fn found_with_effort(start: Construction, goals: [Item]) -> (Construction, Int) {
-  :found(work, left) = search.search(start, goals, 1_000_000).outcome else panic("it's found")
-  (work, 1_000_000 - left)
+  findings = search.search(start, goals, 1_000_000)
+  :found(work) = findings.outcome else panic("it's found")
+  (work, 1_000_000 - findings.effort_left)
 }
 
 test "the searches for one answer share one effort" {
@@ -41,6 +42,16 @@ test "the searches for one answer share one effort" {
   (_, together) = found_with_effort(start, task.goals)
   expect answer_for(pair, together * 4 / 3 + 1) is :shortest(_)
   expect answer_for(pair, together * 4 / 3 - 2) is not :shortest(_)
+}
+
+test "the effort that's left is all that the searches didn't spend" {
+  task = challenge.parse(pair)
+  start = Construction(task.paper)
+  (halfway, first) = found_with_effort(start, task.goals[..1])
+  (_, second) = found_with_effort(halfway, task.goals[1..])
+  (_, together) = found_with_effort(start, task.goals)
+  expect solve(start, task.goals[..1], 1_000_000).1 == 1_000_000 - first
+  expect solve(start, task.goals, 1_000_000).1 == 1_000_000 - first - second - together
 }
 
 test "at no effort is a longer construction called shortest" {
@@ -77,7 +88,8 @@ fn expect_true(answer: Answer, fewest: Int) {
 test "beating a student doesn't make a construction the shortest" {
   task = challenge.parse(pair)
   fewest = answer_for(pair, 1_000_000).construction()?.line_count() else panic("it's found")
-  var known = one_by_one(Construction(task.paper), task.goals, 1_000_000) else panic("it's found")
+  var known =
+    one_by_one(Construction(task.paper), task.goals, 1_000_000)?.0 else panic("it's found")
   _ = known.draw(at(1, 3, 5), at(2, 2))
 
   var has_fallen_short = false, effort = 1
@@ -103,9 +115,9 @@ test "finishing a student's steps takes as many lines as in the plain model" {
     drawn = 3 + seed % 3
     start = sample.begun(drawn)
     fewest = drawn + fewest_lines(sample.paper, sample.given + sample.route[..drawn], sample.goals)
-    expect solve(start, sample.goals, 100_000_000) is :shortest(work)
+    expect solve(start, sample.goals, 100_000_000).0 is :shortest(work)
       and work.line_count() == fewest
-    for effort in efforts { expect_true(solve(start, sample.goals, effort), fewest) }
+    for effort in efforts { expect_true(solve(start, sample.goals, effort).0, fewest) }
   }
 }
 
