@@ -194,16 +194,21 @@ fn verdict(answer: Answer, drawn: Int = 0) -> Text {
   match answer {
     :shortest(work) => "# Shortest, with {lines(work.line_count())}: every shorter construction has been ruled out.\n"
     :perhaps_shortest(work, doubt) => "# The best found has {lines(work.line_count())}, but a shorter one may exist.\n{explain(doubt, drawn)}"
+    :beaten(work, needed) => "# The best found has {lines(work.line_count())}, but a shorter one may exist.\n# {lower_bound(needed, drawn)}Starting over does give a shorter one, which shorten finds.\n"
     :impossible => "# The goal can't be reached on this paper.\n"
     :unknown(doubt) => "# No way to the goal was found, but one may exist.\n{explain(doubt, drawn)}"
   }
 }
 
 fn explain(doubt: Doubt, drawn: Int) -> Text {
-  needed = doubt.at_least - drawn
-  if needed == 0 { return "# {stop_reason(doubt.stop)}\n" }
+  "# {lower_bound(doubt.at_least, drawn)}{stop_reason(doubt.stop)}\n"
+}
+
+fn lower_bound(at_least: Int, drawn: Int) -> Text {
+  needed = at_least - drawn
+  if needed == 0 { return "" }
   amount = if drawn == 0 { lines(needed) } else { more_lines(needed) }
-  "# It takes at least {amount}. {stop_reason(doubt.stop)}\n"
+  "It takes at least {amount}. "
 }
 
 table stop_reason(stop: Stop) -> Str {

@@ -10,13 +10,24 @@ pub data Doubt { at_least: Int, stop: Stop }
 pub type Answer =
   | shortest(Construction)
   | perhaps_shortest(Construction, Doubt)
+  | beaten(Construction, Int)  // a shorter one is known, and every one has at least this many lines
   | impossible
   | unknown(Doubt)
 
 pub fn Answer.construction(self) -> read Construction? {
   match self {
-    :shortest(work) | :perhaps_shortest(work, _) => work
+    :shortest(work) | :perhaps_shortest(work, _) | :beaten(work, _) => work
     :impossible | :unknown(_) => none
+  }
+}
+
+// Returns the number of lines that the answer has shown to be needed.
+pub fn Answer.at_least(self) -> Int {
+  match self {
+    :shortest(work) => work.line_count()
+    :perhaps_shortest(_, doubt) | :unknown(doubt) => doubt.at_least
+    :beaten(_, count) => count
+    :impossible => 0
   }
 }
 
@@ -27,6 +38,11 @@ pub spec fn is_justified(answer: Answer, start: Construction, goals: [Item]) -> 
       completes(work, start, goals) and takes_at_least(work.line_count(), start, goals)
     :perhaps_shortest(work, doubt) =>
       completes(work, start, goals) and takes_at_least(doubt.at_least, start, goals)
+    :beaten(work, count) => completes(work, start, goals)
+      and takes_at_least(count, start, goals)
+      and any rival: Construction {
+        completes(rival, start, goals) and rival.line_count() < work.line_count()
+      }
     :impossible => is_out_of_reach(start, goals)
     :unknown(doubt) => takes_at_least(doubt.at_least, start, goals)
   }
@@ -64,6 +80,26 @@ pub fn shorten(known: Construction, goals: [Item], effort: Int) -> Answer {
   }
 
   improve(Construction(known.paper), goals, known, effort).0
+}
+
+// Like `shorten`, but the answer is about `work` even if there's a shorter one. Every construction
+// is already known to have at least `needed` lines.
+pub fn weigh(work: Construction, needed: Int, goals: [Item], effort: Int) -> Answer {
+  require work.reaches(goals)
+  proved require takes_at_least(needed, Construction(work.paper), goals)
+  claim result.construction() is some(weighed) and identical(weighed, work)
+  claim is_justified(result, Construction(work.paper), goals)
+
+  if work.line_count() <= needed { return :shortest(work) }
+  answer = shorten(work, goals, effort)
+  at_least = max(needed, answer.at_least())
+  if answer.construction() is some(best) and best.line_count() < work.line_count() {
+    :beaten(work, at_least)
+  } else if answer is :perhaps_shortest(_, doubt) {
+    :perhaps_shortest(work, Doubt { ..doubt, at_least })
+  } else {
+    :shortest(work)
+  }
 }
 
 fn improve(start: Construction, goals: [Item], known: Construction?, effort: Int) -> (Answer, Int) {

@@ -65,6 +65,7 @@ test "at no effort is a longer construction called shortest" {
         has_doubted = true
       }
       :unknown(doubt) => expect doubt.at_least <= fewest
+      :beaten(_, _) => panic("solve answers with the best that it finds")
       :impossible => panic("it isn't impossible")
     }
 
@@ -80,6 +81,7 @@ fn expect_true(answer: Answer, fewest: Int) {
   match answer {
     :shortest(work) => expect work.line_count() == fewest
     :perhaps_shortest(work, doubt) => expect doubt.at_least <= fewest <= work.line_count()
+    :beaten(work, at_least) => expect at_least <= fewest < work.line_count()
     :unknown(doubt) => expect doubt.at_least <= fewest
     :impossible => panic("it isn't impossible")
   }
@@ -130,5 +132,28 @@ test "shortening a student's steps ends at as many lines as in the plain model" 
     expect shorten(known, sample.goals, 100_000_000) is :shortest(work)
       and work.line_count() == fewest
     for effort in efforts { expect_true(shorten(known, sample.goals, effort), fewest) }
+  }
+}
+
+test "weighing a student's steps keeps them, and says just what the plain model does of them" {
+  set_time_limit(120s)
+  for seed in 0..100 {
+    sample = random_sample(u64(seed), 2, 1, 4)
+    work = sample.finished().trimmed(sample.goals)
+    fewest = fewest_lines(sample.paper, sample.given, sample.goals)
+    answer = weigh(work, 0, sample.goals, 100_000_000)
+    expect answer.at_least() == fewest
+    expect if work.line_count() == fewest {
+      answer is :shortest(_)
+    } else {
+      answer is :beaten(_, _)
+    }
+
+    for effort in efforts {
+      needed = seed % (fewest + 1)
+      weighed = weigh(work, needed, sample.goals, effort)
+      expect weighed.construction()?.steps == work.steps and weighed.at_least() >= needed
+      expect_true(weighed, fewest)
+    }
   }
 }
