@@ -37,9 +37,19 @@ pub fn replay(challenge: Challenge, text: Str) -> Attempt {
   claim if succeeds { result.entries.size == notation.statements(text).size }
 
   var attempt = Attempt(challenge)
-  var statements = notation.statements(text)
-  for edit statement in statements { attempt.play(edit statement) }
+  attempt.play_all(text)
   attempt
+}
+
+// Goes on as if the text had been added to the student's file.
+pub fn Attempt.play_all(edit self, text: Str) {
+  claim identical(@construction.paper, old @construction.paper)
+  claim if succeeds {
+    @entries.size == old @entries.size + notation.statements(text).size
+  }
+
+  var statements = notation.statements(text)
+  for edit statement in statements { @play(edit statement) }
 }
 
 fn Attempt.play(edit self, edit statement: Statement) {

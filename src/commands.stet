@@ -86,6 +86,37 @@ pub fn solve(challenge: Challenge, effort: Int) -> Report {
   }
 }
 
+// Like `solve`, but goes on from the student's steps by the way that `hint` finds.
+pub fn finish(challenge: Challenge, attempt: Attempt, effort: Int) -> Report {
+  if attempt.entries.is_empty() { return solve(challenge, effort) }
+
+  start = attempt.construction
+  (way, effort_left) = if start.reaches(challenge.goals) {
+    (Answer.shortest(start), effort)
+  } else {
+    solver.solve(start, challenge.goals, effort)
+  }
+
+  work = way.construction()
+    else return Report { text: verdict(way.for_blank_sheet(start)), is_success: false }
+
+  finished = with_steps(attempt, work.steps[start.steps.size..], challenge)
+  kept = finished.trimmed(challenge.goals)
+
+  // The shortest way on from the student's steps needn't be the shortest from a blank sheet.
+  answer = solver.weigh(kept, way.at_least() - start.line_count(), challenge.goals, effort_left)
+  Report { text: verdict(answer) + in_students_names(kept, challenge, finished), is_success: true }
+}
+
+// Adds steps to an attempt just as pasting in a hint would, so they get the names that it gives.
+fn with_steps(take attempt: Attempt, steps: [Step], challenge: Challenge) -> Attempt {
+  attempt.play_all(transcript.write(steps, attempt.names, challenge.goal_names)) catch _ {
+    panic("steps that the search found can be read back")
+  }
+
+  attempt
+}
+
 pub fn shorten(challenge: Challenge, attempt: Attempt, effort: Int) -> Report {
   claim result.is_success == attempt.construction.reaches(challenge.goals)
 

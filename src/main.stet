@@ -12,7 +12,7 @@ type Command =
   | check(challenge: cli.File, steps: cli.FileOrDash)           // replay a student's steps
   | hint(challenge: cli.File, steps: cli.FileOrDash?, Bound)    // suggest the next line
   | shorten(challenge: cli.File, steps: cli.FileOrDash, Bound)  // look for a shorter construction
-  | solve(challenge: cli.File, Bound)                           // find a shortest construction
+  | solve(challenge: cli.File, steps: cli.FileOrDash?, Bound)   // find or finish a construction
   | show(challenge: cli.File)                                   // list the figure and the goals
 
 // How much the search may do, in millions of operations.
@@ -57,7 +57,8 @@ fn run(command: Command) -> Report {
       :check(_, _) => commands.check returned result
       :hint(_, _, _) => commands.hint returned result
       :shorten(_, _, _) => commands.shorten returned result
-      :solve(_, _) => commands.solve returned result
+      :solve(_, none, _) => commands.solve returned result
+      :solve(_, some(_), _) => commands.finish returned result
       :show(_) => commands.show returned result
     }
   }
@@ -66,6 +67,9 @@ fn run(command: Command) -> Report {
   claim before commands.hint(_, so_far, _) {
     command is :hint(_, none, _) or read_attempt returned so_far
   }
+
+  // So is a construction that's finished.
+  claim before commands.finish(_, so_far, _) { read_attempt returned so_far }
 
   match command {
     :check(challenge_file, steps_file) => {
@@ -81,8 +85,12 @@ fn run(command: Command) -> Report {
       task = read_challenge(challenge_file)
       commands.shorten(task, read_attempt(task, steps_file), bound.operations())
     }
-    :solve(challenge_file, bound) =>
+    :solve(challenge_file, none, bound) =>
       commands.solve(read_challenge(challenge_file), bound.operations())
+    :solve(challenge_file, some(steps_file), bound) => {
+      task = read_challenge(challenge_file)
+      commands.finish(task, read_attempt(task, steps_file), bound.operations())
+    }
     :show(challenge_file) => commands.show(read_challenge(challenge_file))
   }
 }

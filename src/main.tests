@@ -415,8 +415,15 @@ test "a file that can't be read or understood exits with 2" with scenarios {
 }
 
 test "every command refuses a goal line that can't be drawn on the paper" with scenarios {
-  command =
-    each("check task -", "hint task", "hint task -", "shorten task -", "solve task", "show task")
+  command = each(
+    "check task -",
+    "hint task",
+    "hint task -",
+    "shorten task -",
+    "solve task",
+    "solve task -",
+    "show task",
+  )
   (task, message) = each(
     (
       "grid 4 3\nA = (0, 0)\nB = (4, 1)\nC = (1, 3)\nBC = line B C\ngoal parallel to BC through A\n",
@@ -693,5 +700,141 @@ test "show repeats a repeated goal, and marks only those that are known from the
 
       """
     expect run_command("show task") == CommandResult { stdout }
+  })
+}
+
+const foot =
+  "grid 4 3\nA = (0, 0)\nB = (4, 1)\nC = (1, 3)\nAB = line A B\ngoal F = foot of C on AB\n"
+
+test "solve goes on from the steps that it's given" with scenarios {
+  with_tool(() => {
+    stdout = """
+      # Shortest, with 2 lines: every shorter construction has been ruled out.
+      b = line (1, 2) (2, 0)
+      P = cross b AB
+      l1 = line (1, 0) (2, 1)
+      P1 = cross AB l1
+
+      """
+    expect run_command("solve thirds -", input: "b = line (1, 2) (2, 0)\nP = cross b AB\n")
+      == CommandResult { stdout }
+  })
+}
+
+test "solve writes the given steps as check does, and counts their lines" with scenarios {
+  with_tool(() => {
+    write_file("task", foot)
+    write_file("begun", "# Start with the left edge.\nu = line (0, 0) (0, 3)\n")
+    stdout = """
+      # Shortest, with 3 lines: every shorter construction has been ruled out.
+      u = line A (0, 3)
+      l1 = line B (1, 2)
+      P1 = cross u l1
+      l2 = line (2, 0) P1
+      F = cross AB l2
+
+      """
+    expect run_command("solve task begun --effort 10") == CommandResult { stdout }
+  })
+}
+
+test "solve leaves out steps that led nowhere, but doesn't reuse their names" with scenarios {
+  with_tool(() => {
+    write_file("task", named_thirds)
+    steps = "M = line (0, 3) (4, 3)\nl1 = line (0, 0) (4, 0)\nb = line (1, 2) (2, 0)\n"
+    stdout = """
+      # Shortest, with 2 lines: every shorter construction has been ruled out.
+      b = line (1, 2) (2, 0)
+      P1 = cross AB b
+      l2 = line (1, 0) (2, 1)
+      N = cross AB l2
+
+      """
+    expect run_command("solve task -", input: steps) == CommandResult { stdout }
+  })
+}
+
+test "solve adds nothing to steps that reach the goal" with scenarios {
+  with_tool(() => {
+    steps = """
+      b = line (1, 2) (2, 0)
+      x = line (0, 0) (4, 3)
+      X = cross x AB
+      P = cross b AB
+      e = line (2, 3) (3, 1)
+      Q = cross e AB
+      """
+    stdout = """
+      # Shortest, with 2 lines: every shorter construction has been ruled out.
+      b = line (1, 2) (2, 0)
+      P = cross b AB
+      e = line (2, 3) (3, 1)
+      Q = cross e AB
+
+      """
+    expect run_command("solve thirds -", input: steps) == CommandResult { stdout }
+  })
+}
+
+test "a file with no step in it changes nothing that solve says" with scenarios {
+  with_tool(() => {
+    write_file("task", foot)
+    stdout = """
+      # Shortest, with 3 lines: every shorter construction has been ruled out.
+      l1 = line A (0, 1)
+      l2 = line B (1, 2)
+      P1 = cross l1 l2
+      l3 = line (2, 0) P1
+      F = cross AB l3
+
+      """
+    expect run_command("solve task -", input: "# Nothing yet.\n") == CommandResult { stdout }
+
+    write_file("three", three)
+    expect run_command("solve three - --effort 1", input: "")
+      == run_command("solve three --effort 1")
+  })
+}
+
+test "solve doesn't call a detour shortest, though nothing finishes it sooner" with scenarios {
+  with_tool(() => {
+    verdict = """
+      # The best found has 4 lines, but a shorter one may exist.
+      # It takes at least 2 lines. Starting over does give a shorter one, which shorten finds.
+
+      """
+    steps = detour.utf8_lossy().lines().filter(line => not line.starts_with("#"))
+    expect run_command("solve thirds detour")
+      == CommandResult { stdout: verdict + steps.join("\n") + "\n" }
+  })
+}
+
+test "solve finds no way on from steps, and doesn't count their lines as needed" with scenarios {
+  with_tool(() => {
+    write_file("square", "grid 1 1\ngoal point (1/3, 1/3)\n")
+    expect run_command("solve square -", input: "d = line (0, 0) (1, 1)\n")
+      == CommandResult { exit_code: 1, stdout: "# The goal can't be reached on this paper.\n" }
+
+    write_file("hard", "grid 6 6\ngoal point (100/97, 200/101)")
+    stdout = """
+      # No way to the goal was found, but one may exist.
+      # It takes at least 4 lines. The search used up its effort, which --effort raises.
+
+      """
+    steps = "l = line (0, 0) (1, 0)\nm = line (0, 0) (0, 1)"
+    expect run_command("solve hard - --effort 1", input: steps)
+      == CommandResult { exit_code: 1, stdout }
+  })
+}
+
+test "solve answers an illegal step, or a file it can't understand, as hint does" with scenarios {
+  with_tool(() => {
+    write_file("task", foot)
+    stdout = "The step on line 1 breaks the rules: (28/17, 7/17) isn't a grid point, a given point or one that has been marked.\n"
+    expect run_command("solve task -", input: "h = line C (28/17, 7/17)\n")
+      == CommandResult { exit_code: 1, stdout }
+    expect run_command("solve task -", input: "l = line C F")
+      == refused("-:1: nothing is called F yet")
+    expect run_command("solve task x") == refused("x: no such file or folder")
   })
 }

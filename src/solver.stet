@@ -59,6 +59,18 @@ pub fn solve(start: Construction, goals: [Item], effort: Int) -> (Answer, Int) {
   improve(start, goals, none, effort)
 }
 
+// Restates an answer that has no way on from `start`, so that it's true of a blank sheet too. The
+// lines that were drawn may all be of no use, so they don't count as needed.
+pub fn Answer.for_blank_sheet(self, start: Construction) -> Answer {
+  require @construction() is none
+
+  if self is :unknown(doubt) {
+    :unknown(Doubt { ..doubt, at_least: doubt.at_least - start.line_count() })
+  } else {
+    self
+  }
+}
+
 // Looks for a construction with fewer lines than `known`, and answers with `known` if it finds
 // none.
 pub fn shorten(known: Construction, goals: [Item], effort: Int) -> Answer {
