@@ -5,6 +5,7 @@ import ./geometry
 import ./model { Sample, fewest_lines, random_sample }
 import ./notation { Names }
 import ./paper { Item }
+import ./search
 
 const plenty = 100_000_000
 
@@ -222,4 +223,88 @@ test "the search crosses a given line that passes through no known point" {
     "grid 2 1\nd = line (0, 0) (2, 1)\np = parallel to d through (0, 1/7)\nlet x1 = line (1, 0) (1, 1)\ngoal X = cross p x1"
   )
   expect solve(task, plenty).text == shortest(1) + "l1 = line (1, 0) (1, 1)\nX = cross p l1\n"
+}
+
+// Returns the number that follows these words in a report.
+fn number_after(words: Str, text: Str) -> Int? { (try text.cut_text(words).1).cut(' ').0.to_int() }
+
+fn steps_in(text: Str) -> List<Str> { text.lines().filter(line => not line.starts_with("#")) }
+
+// The report is a file of steps that check leaves alone, and its verdict is true of a challenge
+// that takes `fewest` lines.
+fn expect_finished(task: Challenge, text: Str, fewest: Int) {
+  count = lines_in(task, text)
+  expect check(task, attempt.replay(task, text)).text
+    .ends_with("Goal reached with {lines(count)}.\n")
+  if text.starts_with("# Shortest") {
+    expect text.starts_with(shortest(fewest)) and count == fewest
+  } else {
+    expect text.starts_with("# The best found has {lines(count)}, but")
+    expect count > fewest or not text.contains("Starting over")
+  }
+}
+
+// The report has the hint's next steps, and just as many new lines as the hint said.
+fn expect_as_hinted(student: Attempt, text: Str, next: Str) {
+  added = steps_in(text).filter(step => not student.names.has(step.cut(' ').0))
+  expect added.count(step => step.contains(" = line "))
+    == (number_after("finish with ", next) else 0)
+  for at, step in steps_in(next) { expect added[at].cut(' ').0 == step.cut(' ').0 }
+}
+
+test "solve finishes whatever a hint can, by the hint's way, and its verdict holds of a blank sheet" {
+  set_time_limit(120s)
+  var detours = 0, failures = 0
+  for seed in 0..150 {
+    sample = random_sample(u64(4000 + seed), 2, 1, 5)
+    task = with_named_goals(as_challenge(sample))
+    fewest = number_after("# Shortest, with ", solve(task, plenty).text) else panic("it's found")
+    steps = repetitive_steps(sample, task, u64(seed))
+    for quarters in 1..=4 {
+      student = attempt.replay(task, steps[..steps.size * quarters / 4].join("\n"))
+      for effort in [0, 300, 3000, plenty] {
+        (next, report) = (hint(task, student, effort), finish(task, student, effort))
+        expect report.is_success == next.is_success
+        if number_after("at least ", report.text) is some(needed) { expect 1 <= needed <= fewest }
+        if not report.is_success {
+          expect report.text.starts_with("# No way to the goal was found")
+          failures += 1
+          continue
+        }
+
+        expect_finished(task, report.text, fewest)
+        expect_as_hinted(student, report.text, next.text)
+        if effort == plenty and not report.text.starts_with("# Shortest") {
+          expect report.text.contains("at least {lines(fewest)}. Starting over")
+          detours += 1
+        }
+      }
+    }
+  }
+
+  expect detours >= 10 and failures >= 10
+}
+
+test "solve keeps just the steps that check does, if they reach the goal" (seed: u64) {
+  sample = random_sample(seed, 2, 1, 8)
+  task = as_challenge(sample)
+  student = attempt.replay(task, repetitive_steps(sample, task, seed).join("\n"))
+  kept = check(task, student).text.cut_text("contributed nothing:\n\n").1 else ""
+  report = finish(task, student, 0)
+  expect report.is_success
+  expect steps_in(report.text) == kept.lines()
+}
+
+test "finishing comes first, and the verdict has only the effort that's left" {
+  task =
+    challenge.parse("grid 4 3\nA = (0, 0)\nB = (4, 1)\nAB = line A B\ngoal foot of (1, 3) on AB")
+  student = attempt.replay(task, "u = line (0, 0) (0, 3)")
+  finishing = plenty - solver.solve(student.construction, task.goals, plenty).1
+  weighing = plenty - search.search(Construction(task.paper), task.goals, plenty, 2).effort_left
+
+  expect not finish(task, student, finishing - 1).is_success
+  doubtful = "# The best found has 3 lines, but a shorter one may exist.\n# It takes at least 2 lines. The search used up"
+  expect finish(task, student, finishing).text.starts_with(doubtful)
+  expect finish(task, student, finishing + weighing - 1).text.starts_with(doubtful)
+  expect finish(task, student, finishing + weighing).text.starts_with(shortest(3))
 }

@@ -22,6 +22,28 @@ mv out solution
 expect 0 'Goal reached with 61 lines.' check many solution
 expect 0 'No shorter one was found' shorten many solution
 
+# So does one that's finished from its first 20 steps.
+head -n 21 solution > begun
+expect 0 'Shortest, with 61 lines' solve many begun
+mv out solution
+expect 0 'Goal reached with 61 lines.' check many solution
+
+# An orthocenter that solve can't find alone is within reach once an altitude is drawn.
+cat > altitudes <<END
+grid 8 8
+A = (1/2, 1)
+B = (7, 4/3)
+C = (7/2, 6)
+AB = line A B
+BC = line B C
+CA = line C A
+goal H = orthocenter of A B C
+END
+printf 'a = line (6, 0) (4, 1)\nb = line (3, 0) (5, 3)\nP = cross a b\nh = line C P\n' > altitude
+expect 0 'with 5 lines' solve altitudes altitude
+mv out solution
+expect 0 'Goal reached with 5 lines.' check altitudes solution
+
 # A search that can't finish stops by itself, and says so.
 printf 'grid 60 60 ruled\ngoal divide (0, 0) (60, 59) into 1000\n' > most
 expect 1 'No way to the goal was found, but one may exist' hint most
@@ -50,6 +72,7 @@ awk 'BEGIN {
 }' > long
 expect 0 'Goal reached with 1 line, after removing 100,000 steps' check diagonal long
 expect 0 'Shortest, with 1 line' shorten diagonal long
+expect 0 'Shortest, with 1 line' solve diagonal long
 
 # Each round takes (x, 1) up to (x/2, 2) and back down to (x/4, 1), by lines to (0, 3) and (0, 0).
 # After 200 rounds, x is 1/2^400.
@@ -68,6 +91,7 @@ printf 'grid 1 3 ruled\ngoal point (1/%s7, 1)\n' "$power" > near
 expect 0 'Goal reached with 400 lines' check exact deep
 expect 1 'Goal not reached' check near deep
 expect 0 'but a shorter one may exist' shorten exact deep
+expect 0 'The best found has 400 lines' solve exact deep
 
 # Each description is exact with 2,000-digit fractions, so two ways to one point agree.
 sevens=$(printf '%02000d' 0 | tr 0 7)
