@@ -1,5 +1,5 @@
 // The paper as the search sees it: lines can be taken back, and every crossing counts as marked.
-import ./construction { Construction, Step, completes, is_available }
+import ./construction { Construction, Step, further_lines, is_available, solves }
 import ./geometry { Line, Point, are_parallel, lies_on, same_place }
 import ./paper { Item, Paper, Squares }
 import ./triple { Triple }

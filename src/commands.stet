@@ -3,7 +3,7 @@ import printf
 import ./attempt { Attempt, Entry }
 import ./board { Stop }
 import ./challenge { Challenge }
-import ./construction { Construction, Step }
+import ./construction { Construction, Step, wastes_nothing }
 import ./solver { Answer, Doubt, is_justified }
 import ./transcript
 
@@ -88,6 +88,39 @@ pub fn solve(challenge: Challenge, effort: Int) -> Report {
 
 // Like `solve`, but goes on from the student's steps by the way that `hint` finds.
 pub fn finish(challenge: Challenge, attempt: Attempt, effort: Int) -> Report {
+  spec paper = attempt.construction.paper
+  claim if attempt.entries.is_empty() { result == solve(challenge, effort) }
+
+  // It succeeds just when a hint does.
+  claim if hint(challenge, attempt, effort) returns next {
+    attempt.entries.is_empty() or result.is_success == next.is_success
+  }
+
+  // What's printed is a verdict that's justified from a blank sheet, and steps that waste nothing.
+  claim if not attempt.entries.is_empty() {
+    any answer: Answer {
+      is_justified(answer, Construction(paper), challenge.goals)
+        and if answer.construction() is some(work) {
+          result.is_success
+            and wastes_nothing(work.steps, challenge.goals, [])
+            and any named: Attempt {
+              result.text == verdict(answer) + in_students_names(work, challenge, named)
+            }
+        } else {
+          not result.is_success and result.text == verdict(answer)
+        }
+    }
+  }
+
+  // However badly the steps begin, nobody is told that a goal can't be reached if it can.
+  claim every rival: Construction {
+    if identical(paper, challenge.paper)
+        and identical(rival.paper, paper)
+        and rival.reaches(challenge.goals) {
+      not result.text.starts_with("# The goal can't be reached")
+    }
+  }
+
   if attempt.entries.is_empty() { return solve(challenge, effort) }
 
   start = attempt.construction
@@ -110,6 +143,8 @@ pub fn finish(challenge: Challenge, attempt: Attempt, effort: Int) -> Report {
 
 // Adds steps to an attempt just as pasting in a hint would, so they get the names that it gives.
 fn with_steps(take attempt: Attempt, steps: [Step], challenge: Challenge) -> Attempt {
+  claim identical(result.construction.paper, old attempt.construction.paper)
+
   attempt.play_all(transcript.write(steps, attempt.names, challenge.goal_names)) catch _ {
     panic("steps that the search found can be read back")
   }

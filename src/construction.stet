@@ -74,11 +74,18 @@ pub fn Construction.reaches(self, goals: [Item]) -> Bool {
   goals.all(goal => @has(goal))
 }
 
+pub spec fn solves(work: Construction, paper: Paper, goals: [Item]) -> Bool {
+  work.reaches(goals) and identical(work.paper, paper)
+}
+
 // `work` goes on from `start`, on the same paper, and reaches the goals.
 pub spec fn completes(work: Construction, start: Construction, goals: [Item]) -> Bool {
-  work.reaches(goals)
-    and identical(work.paper, start.paper)
-    and start.steps.is_prefix_of(work.steps)
+  solves(work, start.paper, goals) and start.steps.is_prefix_of(work.steps)
+}
+
+// The lines that `work` draws after those of `start`, or all of its lines if it starts over.
+pub spec fn further_lines(work: Construction, start: Construction) -> Int {
+  work.line_count() - if start.steps.is_prefix_of(work.steps) { start.line_count() } else { 0 }
 }
 
 // On a sheet of this size, with some figure on it, some legal steps let a student draw the line.

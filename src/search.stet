@@ -1,7 +1,7 @@
 // Looks for the fewest further lines that reach the goals, by trying every way with one line, then
 // with two, and so on. What it finds is replayed under the rules before anyone sees it.
 import ./board { Board, Sheet, Stop }
-import ./construction { Construction, completes, wastes_nothing }
+import ./construction { Construction, completes, further_lines, solves, wastes_nothing }
 import ./geometry { Line, Point }
 import ./paper { Item }
 
@@ -16,15 +16,19 @@ pub type Outcome =
 // Every way with fewer than `at_least` further lines has been ruled out, whatever the outcome.
 pub data Findings { outcome: Outcome, at_least: Int, effort_left: Int }
 
-// Every construction that goes on from `start` to the goals has at least `count` lines in all.
+// Every construction that goes on from `start` to the goals has at least `count` lines in all, and
+// one that starts over saves no more than the lines of `start`.
 pub spec fn takes_at_least(count: Int, start: Construction, goals: [Item]) -> Bool {
   every rival: Construction {
-    if completes(rival, start, goals) { rival.line_count() >= count }
+    if solves(rival, start.paper, goals) {
+      further_lines(rival, start) >= count - start.line_count()
+    }
   }
 }
 
+// No construction on this paper reaches the goals, whether or not it goes on from `start`.
 pub spec fn is_out_of_reach(start: Construction, goals: [Item]) -> Bool {
-  every rival: Construction { not completes(rival, start, goals) }
+  every rival: Construction { not solves(rival, start.paper, goals) }
 }
 
 pub fn search(start: Construction, goals: [Item], effort: Int, max_lines: Int? = none) -> Findings {

@@ -63,6 +63,10 @@ pub fn solve(start: Construction, goals: [Item], effort: Int) -> (Answer, Int) {
 // lines that were drawn may all be of no use, so they don't count as needed.
 pub fn Answer.for_blank_sheet(self, start: Construction) -> Answer {
   require @construction() is none
+  claim result.construction() is none
+  claim every goals: List<Item> {
+    if is_justified(self, start, goals) { is_justified(result, Construction(start.paper), goals) }
+  }
 
   if self is :unknown(doubt) {
     :unknown(Doubt { ..doubt, at_least: doubt.at_least - start.line_count() })

@@ -81,12 +81,17 @@ pub proof fn a_rival_is_a_way(
   require sheet.is_sound(),
     sheet.shows(start),
     sheet.aims_at(start, goals),
-    completes(rival, start, goals)
-  claim sheet.can_finish(:joins, 0, rival.line_count() - start.line_count())
+    solves(rival, start.paper, goals)
+  claim sheet.can_finish(:joins, 0, further_lines(rival, start))
   claim sheet.can_finish(:joins, 0, none)
 
   way = Way { work: rival, todo: sheet.undrawn(rival.steps) }
-  few_are_undrawn(sheet, start.steps, rival.steps)
+  if start.steps.is_prefix_of(rival.steps) {
+    few_are_undrawn(sheet, start.steps, rival.steps)
+  } else {
+    few_are_undrawn(sheet, [], rival.steps)
+  }
+
   prove sheet.is_part_of(way)
   prove every target in sheet.targets {
     target.lacking <= count_through(target.point, way.todo)
@@ -99,6 +104,6 @@ pub proof fn a_rival_is_a_way(
   }
 
   prove sheet.is_met_by(way.todo)
-  prove sheet.finishes(way, :joins, 0, rival.line_count() - start.line_count())
+  prove sheet.finishes(way, :joins, 0, further_lines(rival, start))
   prove sheet.finishes(way, :joins, 0, none)
 }

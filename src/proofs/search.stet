@@ -14,9 +14,7 @@ proof fn too_few(first: Sheet, sheet: Sheet, start: Construction, goals: [Item],
   claim if is_ruled_out { takes_at_least(start.line_count() + count, start, goals) }
 
   prove every rival: Construction {
-    if is_ruled_out and completes(rival, start, goals) {
-      rival.line_count() >= start.line_count() + count
-    }
+    if is_ruled_out and solves(rival, start.paper, goals) { further_lines(rival, start) >= count }
   } by {
     board.a_rival_is_a_way(first, start, goals, rival)
   }
@@ -29,7 +27,7 @@ proof fn none_at_all(first: Sheet, sheet: Sheet, start: Construction, goals: [It
   claim if is_ruled_out { is_out_of_reach(start, goals) }
 
   prove every rival: Construction {
-    if is_ruled_out and completes(rival, start, goals) { false }
+    if is_ruled_out and solves(rival, start.paper, goals) { false }
   } by {
     board.a_rival_is_a_way(first, start, goals, rival)
   }
