@@ -87,17 +87,18 @@ pub fn solve(challenge: Challenge, effort: Int) -> Report {
 }
 
 // Like `solve`, but goes on from the student's steps by the way that `hint` finds.
-pub fn finish(challenge: Challenge, attempt: Attempt, effort: Int) -> Report {
-  spec paper = attempt.construction.paper
-  claim if attempt.entries.is_empty() { result == solve(challenge, effort) }
+pub fn finish(challenge: Challenge, take attempt: Attempt, effort: Int) -> Report {
+  spec paper = old attempt.construction.paper
+  spec has_steps = not (old attempt).entries.is_empty()
+  claim if not has_steps { result == solve(challenge, effort) }
 
   // It succeeds just when a hint does.
-  claim if hint(challenge, attempt, effort) returns next {
-    attempt.entries.is_empty() or result.is_success == next.is_success
+  claim if hint(challenge, old attempt, effort) returns next {
+    not has_steps or result.is_success == next.is_success
   }
 
   // What's printed is a verdict that's justified from a blank sheet, and steps that waste nothing.
-  claim if not attempt.entries.is_empty() {
+  claim if has_steps {
     any answer: Answer {
       is_justified(answer, Construction(paper), challenge.goals)
         and if answer.construction() is some(work) {
@@ -133,11 +134,13 @@ pub fn finish(challenge: Challenge, attempt: Attempt, effort: Int) -> Report {
   work = way.construction()
     else return Report { text: verdict(way.for_blank_sheet(start)), is_success: false }
 
-  finished = with_steps(attempt, work.steps[start.steps.size..], challenge)
+  // The shortest way on from the student's steps needn't be the shortest from a blank sheet, which
+  // is only known to need the further lines.
+  needed = way.at_least() - start.line_count()
+  added = work.steps[start.steps.size..]
+  finished = with_steps(attempt, added, challenge)
   kept = finished.trimmed(challenge.goals)
-
-  // The shortest way on from the student's steps needn't be the shortest from a blank sheet.
-  answer = solver.weigh(kept, way.at_least() - start.line_count(), challenge.goals, effort_left)
+  answer = solver.weigh(kept, needed, challenge.goals, effort_left)
   Report { text: verdict(answer) + in_students_names(kept, challenge, finished), is_success: true }
 }
 
