@@ -2,7 +2,7 @@
 
 ## Open questions about the spec
 - If every goal is known from the start and there are no steps, `hint` says "The goal has been
-  reached" without searching. `solve` still searches, as it always did, so with some 1,400 given
+  reached" without searching. `solve` still searches, as it always did, so with 2,000 given
   lines and `--effort 1` it finds no way. Should it print the empty construction? For now, "answers
   as it does today" wins, since the hint had no way to find.
 
