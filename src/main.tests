@@ -838,3 +838,23 @@ test "solve answers an illegal step, or a file it can't understand, as hint does
     expect run_command("solve task x") == refused("x: no such file or folder")
   })
 }
+
+test "a lone CR ends a comment, so the goal or the step after it isn't lost" with scenarios {
+  with_tool(() => {
+    write_file("task", "grid 4 3\ngoal (1/2, 1/2) # and\rgoal (3/2, 3/2)\n")
+    steps = each(
+      "# My steps\r# go here\na = line (0, 0) (1, 1)\r\nb = line (0, 1) (1, 0)\nP = cross a b\r",
+      "# My steps\r\ra = line (0, 0) (1, 1)\rb = line (0, 1) (1, 0)\rP = cross a b",
+    )
+    stdout = """
+      3  a = line (0, 0) (1, 1)  x - y = 0
+      4  b = line (0, 1) (1, 0)  x + y = 1
+      5  P = cross a b           (1/2, 1/2)
+
+      Goal not reached. Still missing:
+        the point (3/2, 3/2)
+
+      """
+    expect run_command("check task -", input: steps) == CommandResult { exit_code: 1, stdout }
+  })
+}
