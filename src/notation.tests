@@ -40,3 +40,43 @@ test "an item is described by its first name" {
   for name in ["A", "B"] { names.define(name, :point(at(1, 2))) }
   expect names.describe(:point(at(1, 2))) == "A"
 }
+
+table Ending | text: Str {
+  lf         | "\n"
+  cr_lf      | "\r\n"
+  cr         | "\r"
+}
+
+// Some programs end a line at each of these too.
+const other_breaks = "\u{b}x\u{c}x\u{1c}x\u{85}x\u{2028}x\u{2029}x"
+
+table Content | text: Str            | statement: Str? {
+  empty       | ""                   | none
+  blank       | " \t"                | none
+  comment     | "# a {other_breaks}" | none
+  bare        | "a b"                | "a b"
+  commented   | " a # b"             | "a"
+  odd         | "a {other_breaks}"   | "a {other_breaks}"
+}
+
+test "a file has the same statements on the same lines, whichever line endings it has" (
+  lines: List<(Content, Ending)>,
+  last: Content,
+  has_byte_order_mark: Bool,
+) {
+  var text = if has_byte_order_mark { "\u{feff}" } else { "" }
+  for (content, ending) in lines {
+    text.add(content.text)
+
+    // An LF right after a CR would be part of the same ending.
+    text.add(if text.ends_with("\r") and ending is :lf { "\r\n" } else { ending.text })
+  }
+
+  text.add(last.text)
+  var expected = List<(Int, Text)>()
+  for index, content in lines.map(line => line.0) + [last] {
+    if content.statement is some(statement) { expected.push((index + 1, statement)) }
+  }
+
+  expect statements(text).map(each => (each.line_number, copy each.text())) == expected
+}
