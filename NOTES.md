@@ -21,9 +21,11 @@
 9. Every description means exactly what its words say, however long the fractions are.
 10. Naming something by `let` or `goal` never makes it available to a student, a hint or a solution.
 11. A challenge that was accepted before there were descriptions gets the same answers, even if it
-    uses one of their words, or `let`, as a name.
+    uses one of their words, or `let`, as a name. Where a later rule differs, that comes first.
 12. Every construction that `solve` prints passes `check`, with nothing left to remove.
 13. `solve` prints a construction whenever `hint` finds a way with the same files and effort.
+14. A file means the same whichever line endings it has. A line ends at LF, CR LF or a lone CR, and
+    nowhere else.
 
 ## Other rules that a user would notice
 - A grid has 1 to 60 squares each way, and `divide` takes 2 to 1,000 parts.
@@ -58,7 +60,6 @@
   `let`.
 - `show` has a row each time that a goal is asked for. A goal that's one of the lines of `ruled`
   is "known from the start". A crossing of given lines isn't, unless it's a grid point or given.
-- A line of a file ends with LF or CR LF.
 - A goal point counts only once it's marked. Lines that merely cross there aren't enough.
 - Replay stops at the first illegal step, and the attempt fails even if the goal had been reached.
 - If a student makes a goal twice, the first way counts, even if the second is shorter.

@@ -195,7 +195,7 @@ test "a very long step doesn't push the other rows aside" with scenarios {
 
 test "a control character in a step doesn't reach the terminal" with scenarios {
   with_tool(() => {
-    expect run_command("check thirds -", input: "l = line\tA\r(1, 0)").stdout
+    expect run_command("check thirds -", input: "l = line\tA\u{c}(1, 0)").stdout
       .starts_with("1  l = line A\u{FFFD}(1, 0)  x + y = 1\n")
   })
 }

@@ -55,12 +55,19 @@ pub type Statement {
   pub readonly names_used: List<Text> = [],  // of the points and lines that have been read
 }
 
+// A line ends with LF, CR LF or a lone CR. `Str.lines` only knows the first two.
+fn lines_of(text: Str) -> List<Str> {
+  claim every line in result { not line.has('\n') and not line.has('\r') }
+
+  text.lines().flat_map(line => line.split('\r').list())
+}
+
 // Leaves out comments and blank lines.
 pub fn statements(text: Str) -> List<Statement> {
-  claim result.size == text.lines().count(line => not line.cut('#').0.trim().is_empty())
+  claim result.size == lines_of(text).count(line => not line.cut('#').0.trim().is_empty())
 
   var found = List<Statement>()
-  for at, line in text.lines() {
+  for at, line in lines_of(text) {
     content = line.cut('#').0.trim()
     if content.is_empty() { continue }
     found.push(Statement { line_number: at + 1, scanner: scan.new(content) })
