@@ -858,3 +858,131 @@ test "a lone CR ends a comment, so the goal or the step after it isn't lost" wit
     expect run_command("check task -", input: steps) == CommandResult { exit_code: 1, stdout }
   })
 }
+
+// `long` and `direct` are the same line, and only `long` needs the three steps before it.
+const dead_end = """
+  a = line (2, 3) (3, 2)
+  b = line (1, 3) (4, 2)
+  X = cross a b
+  long = line (0, 0) X
+  direct = line (0, 0) (1, 1)
+  c = line (0, 1) (1, 0)
+  P = cross direct c
+
+  """
+
+const two_centers = "grid 4 3\ngoal (1/2, 1/2)\ngoal (7/2, 1/2)\n"
+
+test "check keeps the first of one repeated line, and the second of another" with scenarios {
+  with_tool(() => {
+    write_file("task", two_centers)
+    rest = """
+      d = line (4, 0) (3, 1)
+      e = line (1, 2) (2, 3)
+      f = line (0, 3) (3, 2)
+      Y = cross e f
+      again = line (4, 0) Y
+      g = line (3, 0) (4, 1)
+      Q = cross again g
+
+      """
+    stdout = """
+       1  a = line (2, 3) (3, 2)       x + y = 5    not needed
+       2  b = line (1, 3) (4, 2)       x + 3y = 10  not needed
+       3  X = cross a b                (5/2, 5/2)   not needed
+       4  long = line (0, 0) X         x - y = 0    not needed
+       5  direct = line (0, 0) (1, 1)  x - y = 0
+       6  c = line (0, 1) (1, 0)       x + y = 1
+       7  P = cross direct c           (1/2, 1/2)
+       8  d = line (4, 0) (3, 1)       x + y = 4
+       9  e = line (1, 2) (2, 3)       x - y = -1   not needed
+      10  f = line (0, 3) (3, 2)       x + 3y = 9   not needed
+      11  Y = cross e f                (3/2, 5/2)   not needed
+      12  again = line (4, 0) Y        x + y = 4    nothing new
+      13  g = line (3, 0) (4, 1)       x - y = 3
+      14  Q = cross again g            (7/2, 1/2)
+
+      Goal reached with 4 lines, after removing 8 steps that contributed nothing:
+
+      direct = line (0, 0) (1, 1)
+      c = line (0, 1) (1, 0)
+      P = cross direct c
+      d = line (4, 0) (3, 1)
+      g = line (3, 0) (4, 1)
+      Q = cross d g
+
+      """
+    expect run_command("check task -", input: dead_end + rest) == CommandResult { stdout }
+    expect run_command("shorten task -", input: dead_end + rest).stdout
+      .starts_with("# Your construction needs 4 lines.")
+  })
+}
+
+test "a repeat is kept though no step names it, unless it comes too late" with scenarios {
+  with_tool(() => {
+    write_file("task", two_centers)
+    steps = """
+      a = line (2, 3) (3, 2)
+      b = line (1, 3) (4, 2)
+      X = cross a b
+      long = line (0, 0) X
+      direct = line (0, 0) (1, 1)
+      c = line (0, 1) (1, 0)
+      P = cross long c
+      e = line (1, 2) (2, 3)
+      f = line (0, 3) (3, 2)
+      Y = cross e f
+      far = line (4, 0) Y
+      g = line (3, 0) (4, 1)
+      Q = cross far g
+      late = line (4, 0) (3, 1)
+
+      """
+    stdout = """
+       1  a = line (2, 3) (3, 2)       x + y = 5    not needed
+       2  b = line (1, 3) (4, 2)       x + 3y = 10  not needed
+       3  X = cross a b                (5/2, 5/2)   not needed
+       4  long = line (0, 0) X         x - y = 0    not needed
+       5  direct = line (0, 0) (1, 1)  x - y = 0
+       6  c = line (0, 1) (1, 0)       x + y = 1
+       7  P = cross long c             (1/2, 1/2)
+       8  e = line (1, 2) (2, 3)       x - y = -1
+       9  f = line (0, 3) (3, 2)       x + 3y = 9
+      10  Y = cross e f                (3/2, 5/2)
+      11  far = line (4, 0) Y          x + y = 4
+      12  g = line (3, 0) (4, 1)       x - y = 3
+      13  Q = cross far g              (7/2, 1/2)
+      14  late = line (4, 0) (3, 1)    x + y = 4    nothing new
+
+      Goal reached with 6 lines, after removing 5 steps that contributed nothing:
+
+      direct = line (0, 0) (1, 1)
+      c = line (0, 1) (1, 0)
+      P = cross direct c
+      e = line (1, 2) (2, 3)
+      f = line (0, 3) (3, 2)
+      Y = cross e f
+      far = line (4, 0) Y
+      g = line (3, 0) (4, 1)
+      Q = cross far g
+
+      """
+    expect run_command("check task -", input: steps) == CommandResult { stdout }
+  })
+}
+
+test "solve doesn't bring back a dead end that the student had left" with scenarios {
+  with_tool(() => {
+    write_file("task", "grid 4 3\ngoal (1/2, 1/2)\ngoal (3/2, 3/2)\n")
+    stdout = """
+      # Shortest, with 3 lines: every shorter construction has been ruled out.
+      direct = line (0, 0) (1, 1)
+      c = line (0, 1) (1, 0)
+      P = cross direct c
+      l1 = line (3, 0) (2, 1)
+      P1 = cross direct l1
+
+      """
+    expect run_command("solve task -", input: dead_end) == CommandResult { stdout }
+  })
+}
