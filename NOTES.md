@@ -26,6 +26,8 @@
 13. `solve` prints a construction whenever `hint` finds a way with the same files and effort.
 14. A file means the same whichever line endings it has. A line ends at LF, CR LF or a lone CR, and
     nowhere else.
+15. What's kept of a student's steps never has more lines than the first steps or the named ones
+    would (see below), and no single swap would save one.
 
 ## Other rules that a user would notice
 - A grid has 1 to 60 squares each way, and `divide` takes 2 to 1,000 parts.
@@ -67,6 +69,11 @@
   shorter to keep just the steps that the goal's steps name, directly or through others, those are
   kept instead, repeats or not. A goal, or a point that's written by its coordinates, comes from the
   first step that made it.
+- From there, repeats are swapped in one at a time, for as long as that saves a line. What the other
+  step needs comes from kept steps that are before it. For the rest it tries the first steps, the
+  named ones and the cheapest, and also the named ones in place of what only the old step needed.
+  Any other mix counts as several swaps.
+- Of two steps that make the same thing from the same inputs, a report uses the first one's name.
 - In `check`'s table, a step or a result of over 80 characters sticks out of its column.
 - Steps are removed only from an attempt that reaches the goal. Trimming follows the lines that the
   student named for each crossing. Finding another route is `shorten`'s job.

@@ -3,6 +3,7 @@ import ./challenge { Challenge }
 import ./construction { Construction, Refusal, Step, wastes_nothing }
 import ./notation { Names, Statement }
 import ./paper { Item }
+import ./swaps { Outline }
 
 // A step as the student wrote it.
 pub data Entry {
@@ -96,10 +97,8 @@ fn Attempt.first_maker(self, item: Item) -> Text? {
   if @construction.paper.has(item) { none } else { @names.label(item) }
 }
 
-// Returns the student's construction without the steps that contributed nothing.
-//
-// Where something was made twice, one of the two can go. It's the repeat, unless it's shorter to
-// keep the one that later steps name.
+// Returns the student's construction without the steps that contributed nothing. Where several
+// steps make the same thing, no swap of the kept one for another would save a line.
 pub fn Attempt.trimmed(self, goals: [Item]) -> Construction {
   require @construction.reaches(goals)
   claim identical(result.paper, @construction.paper)
@@ -111,6 +110,19 @@ pub fn Attempt.trimmed(self, goals: [Item]) -> Construction {
   claim wastes_nothing(result.steps, goals, [])
   claim result.line_count() <= @construction.trimmed(goals).line_count()
 
+  // Swapping changes nothing unless it saves a line.
+  claim every Attempt.shorter_route(_, _) returned route {
+    identical(result, route) or result.line_count() < route.line_count()
+  }
+
+  route = @shorter_route(goals)
+  if @entries.all(entry => entry.is_new) { return route }
+  swapped = @with_swaps(route, goals).trimmed(goals)
+  if swapped.line_count() < route.line_count() { swapped } else { route }
+}
+
+// Keeps the first step that made each thing, unless it's shorter to keep those that are named.
+fn Attempt.shorter_route(self, goals: [Item]) -> Construction {
   first = @construction.trimmed(goals)
   named = @named_route(goals).trimmed(goals)
   is_shorter = (named.line_count(), named.steps.size) < (first.line_count(), first.steps.size)
@@ -119,20 +131,57 @@ pub fn Attempt.trimmed(self, goals: [Item]) -> Construction {
 
 // Replays just the steps that first made the goals, the steps that those name, and so on.
 fn Attempt.named_route(self, goals: [Item]) -> Construction {
+  var wanted = Set.of(goals.filter_map(goal => @first_maker(goal))), positions = List<Size>()
+  for at, entry in reverse @entries {
+    if not wanted.has(entry.name) { continue }
+    wanted.extend(entry.uses)
+    positions.push(at)
+  }
+
+  @replay_only(positions.reversed(), goals)
+}
+
+fn Attempt.with_swaps(self, route: Construction, goals: [Item]) -> Construction {
+  var positions = Map<Text, Size>(), outlines = List<Outline>(), goal_steps = List<Size>()
+  wanted = Set.of(goals)
+  for at, entry in @entries {
+    made = entry.step.made()
+    first = @first_maker(made)
+    if first is not none { positions[entry.name] = at }
+    if entry.is_new and wanted.has(made) { goal_steps.push(at) }
+    outlines.push(Outline {
+      item: if first is some(name) { positions[name] } else { at },
+      is_line: made is :line(_),
+      named: entry.uses.filter_map(name => positions.get(name)),
+    })
+  }
+
+  @replay_only(swaps.settle(outlines, @positions_of(route), goal_steps), goals)
+}
+
+// Of entries that are just alike, it takes the first that comes after the steps that it needs.
+fn Attempt.positions_of(self, route: Construction) -> List<Size> {
+  steps = Set.of(route.steps)
+  var unplaced = Set.of(route.steps.map(step => step.made())), positions = List<Size>()
+  for at, entry in @entries {
+    if not steps.has(entry.step) { continue }
+    if unplaced.has(entry.step.inputs().0) or unplaced.has(entry.step.inputs().1) { continue }
+    if unplaced.swap_remove(entry.step.made()) { positions.push(at) }
+  }
+
+  positions
+}
+
+// Takes the entries at these positions again, under the rules.
+fn Attempt.replay_only(self, positions: [Size], goals: [Item]) -> Construction {
   claim identical(result.paper, @construction.paper) and result.reaches(goals)
   claim every step in result.steps {
     any entry in @entries { entry.step == step }
   }
 
-  var wanted = Set.of(goals.filter_map(goal => @first_maker(goal)))
-  for entry in reverse @entries {
-    if wanted.has(entry.name) { wanted.extend(entry.uses) }
-  }
-
   var work = Construction(@construction.paper)
-  for entry in @entries {
-    if not wanted.has(entry.name) { continue }
-    work.redo(entry.step) catch _ { panic("a step follows those that it names") }
+  for at in positions {
+    work.redo(@entries[at].step) catch _ { panic("a step follows those that it needs") }
   }
 
   if not work.reaches(goals) { panic("the steps that made the goals are among them") }

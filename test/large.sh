@@ -93,6 +93,16 @@ expect 1 'Goal not reached' check near deep
 expect 0 'but a shorter one may exist' shorten exact deep
 expect 0 'The best found has 400 lines' solve exact deep
 
+# The same steps with each one written twice, and then 100,000 more of the last line in time to be
+# swapped in, have nothing to save.
+awk '{
+  print
+  $1 = $1 "_"
+  print
+  if ($1 == "b199_") for (i = 0; i < 100000; i++) printf "c%d = line Q199 (0, 0)\n", i
+}' deep > twice
+expect 0 'Goal reached with 400 lines, after removing 100,802 steps' check exact twice
+
 # Each description is exact with 2,000-digit fractions, so two ways to one point agree.
 sevens=$(printf '%02000d' 0 | tr 0 7)
 cat > triangle <<END
