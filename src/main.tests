@@ -986,3 +986,38 @@ test "solve doesn't bring back a dead end that the student had left" with scenar
     expect run_command("solve task -", input: dead_end) == CommandResult { stdout }
   })
 }
+
+// The crossing of AB and m has numbers that are too large for the search.
+const long_fractions = """
+  grid 4 4
+  A = (1/1000003, 1/1000033)
+  B = (4, 1/1000037)
+  C = (1/1000039, 4)
+  AB = line A B
+  m = line C (3, 0)
+
+  """
+
+const no_lines = "# Shortest, with 0 lines: every shorter construction has been ruled out.\n"
+
+test "given lines that cross at the goal need no search, however long the fractions"
+    with scenarios {
+  with_tool(() => {
+    write_file("task", long_fractions + "goal cross AB m\n")
+    expect run_command("hint task")
+      == CommandResult { stdout: "# No more lines are needed. Next:\nP1 = cross AB m\n" }
+
+    write_file("task", long_fractions + "goal (1, 1)\ngoal X = cross AB m\ngoal line A B\n")
+    stdout = no_lines + "X = cross AB m\n"
+    expect run_command("solve task --effort 1") == CommandResult { stdout }
+    expect run_command("solve task -", input: "l = line A C") == CommandResult { stdout }
+  })
+}
+
+test "a goal that's known from the start needs no search, however large the figure" with scenarios {
+  with_tool(() => {
+    lines = List.filled_by(2000, at => "l{at} = line ({at % 50}, 0) ({at / 50}, 60)\n")
+    write_file("task", "grid 60 60\n{lines.join("")}goal (1, 1)\n")
+    expect run_command("solve task --effort 1") == CommandResult { stdout: no_lines }
+  })
+}
