@@ -3,7 +3,7 @@ import printf
 import ./attempt { Attempt, Entry }
 import ./board { Stop }
 import ./challenge { Challenge }
-import ./construction { Construction, Step, wastes_nothing }
+import ./construction { Construction, Step, needs_no_line, wastes_nothing }
 import ./solver { Answer, Doubt, is_justified }
 import ./transcript
 
@@ -76,6 +76,10 @@ pub fn solve(challenge: Challenge, effort: Int) -> Report {
     if identical(rival.paper, challenge.paper) and rival.reaches(challenge.goals) {
       not result.text.starts_with("# The goal can't be reached")
     }
+  }
+
+  claim if needs_no_line(Construction(challenge.paper), challenge.goals) {
+    result.is_success and result.text.starts_with("# Shortest")
   }
 
   (answer, _) = solver.solve(Construction(challenge.paper), challenge.goals, effort)
@@ -218,6 +222,8 @@ pub fn hint(challenge: Challenge, attempt: Attempt, effort: Int) -> Report {
         }
     }
   }
+
+  claim if needs_no_line(attempt.construction, challenge.goals) { result.is_success }
 
   start = attempt.construction
   if start.reaches(challenge.goals) {

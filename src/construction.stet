@@ -83,6 +83,26 @@ pub spec fn completes(work: Construction, start: Construction, goals: [Item]) ->
   solves(work, start.paper, goals) and start.steps.is_prefix_of(work.steps)
 }
 
+// Each goal is available, or is a point on the paper where two available lines cross.
+pub spec fn needs_no_line(start: Construction, goals: [Item]) -> Bool {
+  every goal in goals {
+    start.has(goal)
+      or (goal is :point(point) and start.paper.covers(point) and is_crossing(point, start))
+  }
+}
+
+spec fn is_crossing(point: Point, work: Construction) -> Bool {
+  any l: Line {
+    any m: Line {
+      l != m
+        and work.has(:line(l))
+        and work.has(:line(m))
+        and lies_on(point, l)
+        and lies_on(point, m)
+    }
+  }
+}
+
 // The lines that `work` draws after those of `start`, or all of its lines if it starts over.
 pub spec fn further_lines(work: Construction, start: Construction) -> Int {
   work.line_count() - if start.steps.is_prefix_of(work.steps) { start.line_count() } else { 0 }

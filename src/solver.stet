@@ -1,6 +1,6 @@
 // Decides what may be said of a construction's length, from what the search has ruled out.
 import ./board { Stop }
-import ./construction { Construction, completes, wastes_nothing }
+import ./construction { Construction, completes, needs_no_line, wastes_nothing }
 import ./paper { Item }
 import ./search { Findings, is_out_of_reach, takes_at_least }
 
@@ -55,6 +55,11 @@ pub fn solve(start: Construction, goals: [Item], effort: Int) -> (Answer, Int) {
 
   // Nobody is asked to draw a line for nothing, even by an answer that may not be the shortest.
   claim if result.0.construction() is some(work) { wastes_nothing(work.steps, goals, start.steps) }
+
+  // It never gives up, or draws a line, if none is needed.
+  claim if needs_no_line(start, goals) {
+    result.0 is :shortest(work) and work.line_count() == start.line_count()
+  }
 
   improve(start, goals, none, effort)
 }
