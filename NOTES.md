@@ -1,10 +1,7 @@
 # Notes
 
 ## Open questions about the spec
-- If every goal is known from the start and there are no steps, `hint` says "The goal has been
-  reached" without searching. `solve` still searches, as it always did, so with 2,000 given
-  lines and `--effort 1` it finds no way. Should it print the empty construction? For now, "answers
-  as it does today" wins, since the hint had no way to find.
+None.
 
 ## Rules that must always hold
 1. Every line passes through two different points that were already available.
@@ -28,6 +25,7 @@
     nowhere else.
 15. What's kept of a student's steps never has more lines than the first steps or the named ones
     would (see below), and no single swap would save one.
+16. `hint` and `solve` never give up when no further line is needed.
 
 ## Other rules that a user would notice
 - A grid has 1 to 60 squares each way, and `divide` takes 2 to 1,000 parts.
@@ -87,7 +85,8 @@
 - The search holds at most 5 million points and lines, whose numbers in lowest terms are at most
   2^62. Beyond either, it rules out nothing further. It goes on looking without the numbers that are
   too large, so it may then stop for effort or memory, and give only that reason. More effort could
-  find a way, but wouldn't rule out more. `check` has neither limit.
+  find a way, but wouldn't rule out more. `check` has neither limit, and nor does marking the goals
+  when no line is needed.
 - `check` has no limit on the size of fractions. Steps that are chosen for it can double the digits
   every six steps, so 110 steps take a second, and 170 would take days. Nor is there a limit for
   descriptions, where a chain of centers can multiply the digits at each statement.

@@ -151,6 +151,12 @@ pub fn Construction.items(self) -> List<Item> {
   @paper.given.keys() + @made.keys()
 }
 
+pub fn Construction.lines(self) -> List<Line> {
+  claim every line: Line { result.has(line) == @has(:line(line)) }
+
+  @items().filter_map(item => if item is :line(line) { line } else { none })
+}
+
 // This is the length by which constructions are compared.
 pub fn Construction.line_count(self) -> Size {
   claim result == @steps.count(step => step.made() is :line(_))

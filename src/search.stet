@@ -1,8 +1,10 @@
 // Looks for the fewest further lines that reach the goals, by trying every way with one line, then
 // with two, and so on. What it finds is replayed under the rules before anyone sees it.
 import ./board { Board, Sheet, Stop }
-import ./construction { Construction, completes, further_lines, solves, wastes_nothing }
-import ./geometry { Line, Point }
+import ./construction {
+  Construction, completes, further_lines, needs_no_line, solves, wastes_nothing,
+}
+import ./geometry { Line, Point, are_parallel, lies_on }
 import ./paper { Item }
 
 part proofs/search
@@ -214,11 +216,61 @@ fn replay(start: Construction, pairs: [(Point, Point)], goals: [Item]) -> Constr
 
 fn mark_if_new(edit work: Construction, point: Point) {
   if work.has(:point(point)) { return }
-  var through = List<Line>()
-  for item in work.items() {
-    if item is :line(line) and line.contains(point) { through.push(line) }
+  (l, m) = first_two_through(point, work.lines())
+    else panic("the search used a point where no lines cross")
+  _ = work.mark(l, m)
+}
+
+// Reaches the goals just by marking them, if it can. Unlike the board, this has no limits.
+pub fn by_marking(start: Construction, goals: [Item]) -> Construction? {
+  claim if needs_no_line(start, goals) { result is not none }
+  claim if result is some(work) {
+    completes(work, start, goals)
+      and wastes_nothing(work.steps, goals, start.steps)
+      and work.line_count() == start.line_count()
   }
 
-  [l, m, ..] = through else panic("the search used a point where no lines cross")
-  _ = work.mark(l, m)
+  lines = start.lines()
+  var work = start
+  for at, goal in goals {
+    invariant identical(work.paper, start.paper) and start.steps.is_prefix_of(work.steps)
+    invariant every done in goals[..at] { work.has(done) }
+    invariant every step in work.steps[start.steps.size..] {
+      step is :mark(_, _, _) and goals.has(step.made())
+    }
+
+    if work.has(goal) { continue }
+    :point(point) = goal else return none
+    if not start.paper.covers(point) { return none }
+    (l, m) = try first_two_through(point, lines)
+    _ = work.mark(l, m) catch _ { panic("two lines through a point on the paper cross there") }
+  }
+
+  if not work.reaches(goals) { panic("each goal has been marked") }
+  work
+}
+
+fn first_two_through(point: Point, lines: [Line]) -> (Line, Line)? {
+  claim if result is some((l, m)) {
+    lines.has(l)
+      and lines.has(m)
+      and not are_parallel(l, m)
+      and lies_on(point, l)
+      and lies_on(point, m)
+  }
+
+  claim every l in lines {
+    every m in lines {
+      if l != m and lies_on(point, l) and lies_on(point, m) { result is not none }
+    }
+  }
+
+  at = try lines.find_where(line => line.contains(point))
+  (l, m) =
+    (lines[at], try lines[at..].first_where(line => line.contains(point) and line != lines[at]))
+  prove not are_parallel(l, m) by {
+    if are_parallel(l, m) { geometry.one_parallel_through_a_point(point, l, m) }
+  }
+
+  (l, m)
 }

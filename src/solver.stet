@@ -135,6 +135,13 @@ fn improve(start: Construction, goals: [Item], known: Construction?, effort: Int
       or (known is some(work) and best.line_count() == work.line_count())
   }
 
+  claim if needs_no_line(start, goals) {
+    result.0 is :shortest(work) and work.line_count() == start.line_count()
+  }
+
+  // A search could give up on a large figure before it noticed that there's nothing to draw.
+  if search.by_marking(start, goals) is some(work) { return (:shortest(work), effort) }
+
   // Goals that are too hard together are often easy one by one, which gives a length to beat.
   var best = known, effort_left = effort, unspent = 0
   if goals.count(goal => not start.has(goal)) > 1 {

@@ -1,6 +1,6 @@
 import ./challenge
 import ./helpers { at }
-import ./model { fewest_lines, random_sample }
+import ./model { can_reach, fewest_lines, random_sample }
 
 fn answer_for(text: Str, effort: Int) -> Answer {
   task = challenge.parse(text)
@@ -156,4 +156,25 @@ test "weighing a student's steps keeps them, and says just what the plain model 
       expect_true(weighed, fewest)
     }
   }
+}
+
+test "with no effort at all, there's an answer just when the plain model needs no further line" {
+  var marked = 0
+  for seed in 0..200 {
+    sample = random_sample(u64(seed), 2, 2, 4)
+    drawn = 3 + seed % 2
+    start = sample.begun(drawn)
+    answer = solve(start, sample.goals, 0).0
+    if not can_reach(sample.paper, sample.given + sample.route[..drawn], sample.goals, 0) {
+      expect answer is :unknown(_)
+      continue
+    }
+
+    // The steps are those that the search finds on a figure this small.
+    :shortest(work) = answer else panic("no line is needed")
+    expect work.steps == found_with_effort(start, sample.goals).0.steps
+    if work.steps.size > start.steps.size { marked += 1 }
+  }
+
+  expect marked >= 50
 }

@@ -50,6 +50,18 @@ expect 1 'No way to the goal was found, but one may exist' hint most
 printf 'grid 60 60\ngoal divide (1/1009, 1/1013) (60, 1/1019) into 1000\n' > crowded
 expect 1 'The search met more points and lines than it can hold' solve crowded
 
+# Among 8,000 given lines, 500 crossings and a grid point need no search.
+awk 'BEGIN {
+  print "grid 60 60\nd = line (0, 1) (60, 58)\ngoal (1, 1)"
+  for (i = 0; i < 8000; i++)
+    printf "l%d = line (%d, 0) (%d, %d)\n", i, i % 61, int(i / 61) % 61, 60 - int(i / 3721)
+  for (i = 7500; i < 8000; i++) printf "goal cross d l%d\n", i
+}' > crossings
+expect 0 'No more lines are needed' hint crossings --effort 1
+expect 0 'Shortest, with 0 lines' solve crossings --effort 1
+mv out solution
+expect 0 'Goal reached with 0 lines.' check crossings solution
+
 # On the largest grid, the 100,000th decimal place decides whether a goal line meets the paper.
 zeros=$(printf '%099999d' 0)
 nines=$(echo "$zeros" | tr 0 9)
