@@ -80,6 +80,9 @@ None.
 - `solve` with steps takes the whole way that the first hint has in mind. It then looks for a
   shorter construction as `shorten` does, with the effort that's left. If there's one, it says so,
   but still prints the one that goes on from the steps.
+- When the steps need no further line, `solve` prints the same steps on a figure of any size. If
+  they come to one line, or none would do, the verdict is the same too. Otherwise the verdict takes
+  a search, which may stop, so rule 6 can leave it at "a shorter one may exist".
 - If `solve` finds no way on from the steps, it doesn't start over. Its "at least" is then the
   hint's number of further lines, since the lines that were drawn may all be of no use.
 - The search holds at most 5 million points and lines, whose numbers in lowest terms are at most

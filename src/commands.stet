@@ -144,7 +144,12 @@ pub fn finish(challenge: Challenge, take attempt: Attempt, effort: Int) -> Repor
   added = work.steps[start.steps.size..]
   finished = with_steps(attempt, added, challenge)
   kept = finished.trimmed(challenge.goals)
-  answer = solver.weigh(kept, needed, challenge.goals, effort_left)
+
+  // With no line to add, the size of the figure mustn't leave a doubt that needs no search.
+  is_plainly_shortest =
+    work.line_count() == start.line_count() and solver.is_one_needed_line(kept, challenge.goals)
+  answer =
+    solver.weigh(kept, if is_plainly_shortest { 1 } else { needed }, challenge.goals, effort_left)
   Report { text: verdict(answer) + in_students_names(kept, challenge, finished), is_success: true }
 }
 

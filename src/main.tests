@@ -1021,3 +1021,13 @@ test "a goal that's known from the start needs no search, however large the figu
     expect run_command("solve task --effort 1") == CommandResult { stdout: no_lines }
   })
 }
+
+test "a student's one line is called shortest, however long the fractions" with scenarios {
+  with_tool(() => {
+    write_file("task", long_fractions + "let n = line C (2, 0)\ngoal X = cross AB n\n")
+    line = "n = line C (2, 0)\n"
+    verdict = "# Shortest, with 1 line: every shorter construction has been ruled out.\n"
+    expect run_command("solve task -", input: line + each("", "X = cross AB n"))
+      == CommandResult { stdout: "{verdict}{line}X = cross AB n\n" }
+  })
+}

@@ -123,6 +123,17 @@ pub fn weigh(work: Construction, needed: Int, goals: [Item], effort: Int) -> Ans
   }
 }
 
+// Returns true if `work` has one line, and it can't be done with none. That takes no search.
+pub fn is_one_needed_line(work: Construction, goals: [Item]) -> Bool {
+  claim if result { takes_at_least(1, Construction(work.paper), goals) }
+
+  if work.line_count() != 1 { return false }
+  blank = Construction(work.paper)
+  if search.by_marking(blank, goals) is not none { return false }
+  proof search.some_line_is_needed(blank, goals)
+  true
+}
+
 fn improve(start: Construction, goals: [Item], known: Construction?, effort: Int) -> (Answer, Int) {
   proved require if known is some(work) { completes(work, start, goals) }
   claim is_justified(result.0, start, goals)

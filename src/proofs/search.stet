@@ -32,3 +32,22 @@ proof fn none_at_all(first: Sheet, sheet: Sheet, start: Construction, goals: [It
     board.a_rival_is_a_way(first, start, goals, rival)
   }
 }
+
+// A construction with no line of its own can only have marked crossings of the given lines.
+pub proof fn some_line_is_needed(blank: Construction, goals: [Item]) {
+  require blank.steps.is_empty(), not needs_no_line(blank, goals)
+  claim takes_at_least(1, blank, goals)
+
+  prove every rival: Construction {
+    if solves(rival, blank.paper, goals) and rival.line_count() == 0 { false }
+  } by {
+    prove every step in rival.steps { step.made() is not :line(_) }
+    prove every goal in goals { needs_no_line(blank, [goal]) } by {
+      if rival.steps.find_where(step => step.made() == goal) is some(at)
+          and rival.steps[at] is :mark(point, l, m) {
+        prove blank.has(:line(l)) and blank.has(:line(m)) and l != m
+        prove lies_on(point, l) and lies_on(point, m) and blank.paper.covers(point)
+      }
+    }
+  }
+}
