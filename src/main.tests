@@ -1031,3 +1031,26 @@ test "a student's one line is called shortest, however long the fractions" with 
       == CommandResult { stdout: "{verdict}{line}X = cross AB n\n" }
   })
 }
+
+test "after a detour, solve says that there's a shorter way, and how to see it" with scenarios {
+  with_tool(() => {
+    steps = """
+      a = line (1, 2) (2, 0)
+      P = cross a AB
+      b = line (2, 2) (3, 3)
+      c = line (3, 2) (4, 1)
+      M = cross b c
+      d = line M (3, 0)
+
+      """
+    verdict = """
+      # This way has 4 lines, but starting over gives a shorter one.
+      # It takes at least 2 lines. Run shorten on the steps below to see the shorter one.
+
+      """
+    stdout = verdict + steps + "P1 = cross AB d\n"
+    expect run_command("solve thirds -", input: steps) == CommandResult { stdout }
+    expect run_command("shorten thirds -", input: stdout).stdout
+      .starts_with("# Your construction needs 4 lines. A shorter one was found.\n")
+  })
+}
