@@ -308,3 +308,27 @@ test "finishing comes first, and the verdict has only the effort that's left" {
   expect finish(task, student, finishing + weighing - 1).text.starts_with(doubtful)
   expect finish(task, student, finishing + weighing).text.starts_with(shortest(3))
 }
+
+test "solve either doubts or knows of a shorter way, and if it knows, its advice shows one" {
+  set_time_limit(120s)
+  var detours = 0
+  for seed in 0..100 {
+    sample = random_sample(u64(5000 + seed), 2, 1, 6)
+    task = as_challenge(sample)
+    steps = repetitive_steps(sample, task, u64(seed))
+    student = attempt.replay(task, steps[..steps.size * (3 + seed % 2) / 4].join("\n"))
+    for effort in [300, 3000, plenty] {
+      text = finish(task, student, effort).text
+      knows = text.lower_ascii().contains("starting over")
+      expect Int(text.starts_with("# Shortest")) + Int(text.contains("may exist")) + Int(knows) == 1
+      if not knows { continue }
+
+      expect text.contains("Run shorten on the steps below")
+      expect lines_in(task, shorten(task, attempt.replay(task, text), effort).text)
+        < lines_in(task, text)
+      detours += 1
+    }
+  }
+
+  expect detours >= 10
+}
