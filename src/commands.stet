@@ -269,12 +269,13 @@ fn outlook(answer: Answer, more: Int) -> Text {
 // `drawn` is the number of lines that the search had to start from.
 fn verdict(answer: Answer, drawn: Int = 0) -> Text {
   claim result.starts_with("# Shortest") == (answer is :shortest(_))
+  claim result.starts_with("# This way has") == (answer is :beaten(_, _))
   claim result.starts_with("# The goal can't be reached") == (answer is :impossible)
 
   match answer {
     :shortest(work) => "# Shortest, with {lines(work.line_count())}: every shorter construction has been ruled out.\n"
     :perhaps_shortest(work, doubt) => "# The best found has {lines(work.line_count())}, but a shorter one may exist.\n{explain(doubt, drawn)}"
-    :beaten(work, needed) => "# The best found has {lines(work.line_count())}, but a shorter one may exist.\n# {lower_bound(needed, drawn)}Starting over does give a shorter one, which shorten finds.\n"
+    :beaten(work, needed) => "# This way has {lines(work.line_count())}, but starting over gives a shorter one.\n# {lower_bound(needed, drawn)}Run shorten on the steps below to see the shorter one.\n"
     :impossible => "# The goal can't be reached on this paper.\n"
     :unknown(doubt) => "# No way to the goal was found, but one may exist.\n{explain(doubt, drawn)}"
   }

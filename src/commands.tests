@@ -238,9 +238,10 @@ fn expect_finished(task: Challenge, text: Str, fewest: Int) {
     .ends_with("Goal reached with {lines(count)}.\n")
   if text.starts_with("# Shortest") {
     expect text.starts_with(shortest(fewest)) and count == fewest
+  } else if text.contains("starting over") {
+    expect text.starts_with("# This way has {lines(count)}, but") and count > fewest
   } else {
     expect text.starts_with("# The best found has {lines(count)}, but")
-    expect count > fewest or not text.contains("Starting over")
   }
 }
 
@@ -275,7 +276,7 @@ test "solve finishes whatever a hint can, by the hint's way, and its verdict hol
         expect_finished(task, report.text, fewest)
         expect_as_hinted(student, report.text, next.text)
         if effort == plenty and not report.text.starts_with("# Shortest") {
-          expect report.text.contains("at least {lines(fewest)}. Starting over")
+          expect report.text.contains("at least {lines(fewest)}. Run shorten")
           detours += 1
         }
       }

@@ -799,8 +799,8 @@ test "a file with no step in it changes nothing that solve says" with scenarios 
 test "solve doesn't call a detour shortest, though nothing finishes it sooner" with scenarios {
   with_tool(() => {
     verdict = """
-      # The best found has 4 lines, but a shorter one may exist.
-      # It takes at least 2 lines. Starting over does give a shorter one, which shorten finds.
+      # This way has 4 lines, but starting over gives a shorter one.
+      # It takes at least 2 lines. Run shorten on the steps below to see the shorter one.
 
       """
     steps = detour.utf8_lossy().lines().filter(line => not line.starts_with("#"))
@@ -1052,5 +1052,29 @@ test "after a detour, solve says that there's a shorter way, and how to see it" 
     expect run_command("solve thirds -", input: steps) == CommandResult { stdout }
     expect run_command("shorten thirds -", input: stdout).stdout
       .starts_with("# Your construction needs 4 lines. A shorter one was found.\n")
+  })
+}
+
+test "solve knows of a way with no line on a figure of any size, and shorten shows it"
+    with scenarios {
+  with_tool(() => {
+    // A is too large for the search, and l and m cross at the goal.
+    task = """
+      grid 2 1
+      A = (1/100000000000000000000000, 0)
+      l = line (0, 0) (2, 1)
+      m = line (0, 1) (2, 0)
+      goal X = (1, 1/2)
+      """
+    write_file("task", task)
+    steps = "x = line (1, 0) (1, 1)\nX = cross l x\n"
+    stdout = """
+      # This way has 1 line, but starting over gives a shorter one.
+      # Run shorten on the steps below to see the shorter one.
+      {steps}
+      """
+    expect run_command("solve task -", input: steps) == CommandResult { stdout }
+    expect run_command("shorten task -", input: stdout).stdout
+      .ends_with(no_lines + "X = cross l m\n")
   })
 }
