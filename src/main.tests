@@ -1078,3 +1078,18 @@ test "solve knows of a way with no line on a figure of any size, and shorten sho
       .ends_with(no_lines + "X = cross l m\n")
   })
 }
+
+test "a word that's no description isn't reported as a missing name" with scenarios {
+  (goal, word) = each(
+    ("goal incenter of A B C", "incenter"),
+    ("goal circumcentre of A B C", "circumcentre"),
+    ("goal T = divide A B into 3", "divide"),
+  )
+  with_tool(() => {
+    write_file("task", "grid 4 3\nA = (0, 0)\nB = (4, 1)\nC = (1, 3)\n{goal}\n")
+    words = "line, parallel, perpendicular, midpoint, cross, foot, reflection, quarter, centroid, orthocenter, circumcenter"
+    expect run_command("show task") == refused(
+      "task:5: {word} isn't a description, which begins with a point, a number or one of these words: {words}"
+    )
+  })
+}
