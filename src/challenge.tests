@@ -256,3 +256,34 @@ test "only a description can be named" {
   expect complaint(figure + "goal X = divide A B into 3") == "6: nothing is called divide yet"
   expect complaint(figure + "let X = A") == "0: the challenge has no goal"
 }
+
+const openings = "line parallel perpendicular midpoint cross foot reflection quarter centroid orthocenter circumcenter"
+
+test "wherever a description goes, a word is listed just if it can begin one" {
+  place = each("X = ", "let X = ", "goal X = ", "goal ")
+  word = each((keywords + " incenter Midpoint lines Z'").words().map(each => copy each))
+  if openings.words().has(word) or (place == "goal " and word is "point" | "divide") {
+    expect not complaint("{figure}{place}{word} of A B C").contains("isn't a description")
+    return
+  }
+
+  for more in [" of A B C", " A", "(1, 2)", " 3 # and", "-point"] {
+    message = complaint("{figure}{place}{word}{more}")
+    expect message.starts_with("6: {word} isn't a description")
+    expect message.ends_with(": {openings.replace(" ", ", ")}")
+  }
+
+  for nothing in ["", " \t", " # of A B C"] {
+    expect complaint("{figure}{place}{word}{nothing}") == "6: nothing is called {word} yet"
+  }
+}
+
+test "a name is still a name where no description goes, or once it's defined" {
+  expect complaint(figure + "goal line Z A") == "6: nothing is called Z yet"
+  expect complaint(figure + "goal midpoint of Z A") == "6: nothing is called Z yet"
+  expect complaint(figure + "goal point midpoint of A B") == "6: nothing is called midpoint yet"
+  expect complaint(figure + "goal divide Z A into 2") == "6: nothing is called Z yet"
+  expect complaint(figure + "goal A B") == "6: expected the end of the line, but found `B`"
+  expect complaint(figure + "let Z = A\ngoal Z B")
+    == "7: expected the end of the line, but found `B`"
+}
