@@ -47,6 +47,8 @@ None.
   only what they always did, and can't be given a name.
 - A word that's the whole of a description is a name, if something has that name. So with a point
   called `midpoint`, `M = midpoint` is that point, and `M = midpoint of A B` is still a midpoint.
+- Where a description is expected, an unknown word with more after it "isn't a description". Alone,
+  or after `goal point` or `goal divide`, it's a missing name.
 - One mistake refuses the whole challenge, in every command. Of several, the first is reported.
 - Numbers are whole or fractions, of any length. A decimal such as 0.333 is refused.
 - A name begins with an ASCII letter, may go on with letters, digits, `_` and `'`, and is defined

@@ -60,7 +60,7 @@ test "a challenge that makes no sense says why" {
   expect complaint(figure + "goal divide A B into 1")
     == "6: expected a number of parts from 2 to 1000"
   expect complaint(figure + "goal divide A B 3") == "6: expected `into`"
-  expect complaint(figure + "goal circle A B") == "6: nothing is called circle yet"
+  expect complaint(figure + "goal circle A B").starts_with("6: circle isn't a description")
 }
 
 test "each kind of goal line is refused if it misses the paper or only touches a corner" {
@@ -253,7 +253,8 @@ test "a description that means nothing is refused, even in a let that nothing us
 
 test "only a description can be named" {
   expect complaint(figure + "let midpoint of A B") == "6: expected `=` after midpoint"
-  expect complaint(figure + "goal X = divide A B into 3") == "6: nothing is called divide yet"
+  expect complaint(figure + "goal X = divide A B into 3")
+    .starts_with("6: divide isn't a description")
   expect complaint(figure + "let X = A") == "0: the challenge has no goal"
 }
 

@@ -4,47 +4,76 @@ import ./geometry { Line, Point }
 import ./notation { Names, Statement }
 import ./paper { Item }
 
+// The words that can begin a description. A mistake lists them in this order.
+type Opening =
+  | line
+  | parallel
+  | perpendicular
+  | midpoint
+  | cross
+  | foot
+  | reflection
+  | quarter
+  | centroid
+  | orthocenter
+  | circumcenter
+
 pub fn read(edit statement: Statement, names: Names) -> Item {
-  if statement.eat_opening("line", names) {
-    p = statement.point(names)
-    :line(joined(p, statement.point(names), statement))
-  } else if statement.eat_opening("parallel", names) {
-    (line, point) = read_line_and_point(edit statement, names)
-    :line(line.parallel_through(point))
-  } else if statement.eat_opening("perpendicular", names) {
-    if statement.eat("bisector") { return :line(read_bisector(edit statement, names)) }
-    (line, point) = read_line_and_point(edit statement, names)
-    :line(line.perpendicular_through(point))
-  } else {
-    :point(read_point(edit statement, names))
+  for opening in Opening.all {
+    if statement.eat_opening(opening.name, names) {
+      return read_after(opening, edit statement, names)
+    }
   }
+
+  if statement.word_before_more() is some(word) and not names.has(word) {
+    words = Opening.all.map(opening => opening.name).join(", ")
+    fail statement.mistake(
+      "{word} isn't a description, which begins with a point, a number or one of these words: {words}"
+    )
+  }
+
+  :point(read_plain_point(edit statement, names))
 }
 
-fn read_point(edit statement: Statement, names: Names) -> Point {
-  if statement.eat_opening("midpoint", names) {
-    p = point_after("of", edit statement, names)
-    geometry.midpoint(p, statement.point(names))
-  } else if statement.eat_opening("cross", names) {
-    l = statement.line(names)
-    crossed(l, statement.line(names), statement, names)
-  } else if statement.eat_opening("foot", names) {
-    point = point_after("of", edit statement, names)
-    line_after("on", edit statement, names).foot_of(point)
-  } else if statement.eat_opening("reflection", names) {
-    point = point_after("of", edit statement, names)
-    line_after("in", edit statement, names).reflection_of(point)
-  } else if statement.eat_opening("quarter", names) {
-    statement.keyword("turn")
-    point = point_after("of", edit statement, names)
-    geometry.quarter_turn(point, point_after("about", edit statement, names))
-  } else if statement.eat_opening("centroid", names) {
-    read_center(geometry.centroid, edit statement, names)
-  } else if statement.eat_opening("orthocenter", names) {
-    read_center(geometry.orthocenter, edit statement, names)
-  } else if statement.eat_opening("circumcenter", names) {
-    read_center(geometry.circumcenter, edit statement, names)
-  } else {
-    read_plain_point(edit statement, names)
+fn read_after(opening: Opening, edit statement: Statement, names: Names) -> Item {
+  match opening {
+    :line => {
+      p = statement.point(names)
+      :line(joined(p, statement.point(names), statement))
+    }
+    :parallel => {
+      (line, point) = read_line_and_point(edit statement, names)
+      :line(line.parallel_through(point))
+    }
+    :perpendicular => {
+      if statement.eat("bisector") { return :line(read_bisector(edit statement, names)) }
+      (line, point) = read_line_and_point(edit statement, names)
+      :line(line.perpendicular_through(point))
+    }
+    :midpoint => {
+      p = point_after("of", edit statement, names)
+      :point(geometry.midpoint(p, statement.point(names)))
+    }
+    :cross => {
+      l = statement.line(names)
+      :point(crossed(l, statement.line(names), statement, names))
+    }
+    :foot => {
+      point = point_after("of", edit statement, names)
+      :point(line_after("on", edit statement, names).foot_of(point))
+    }
+    :reflection => {
+      point = point_after("of", edit statement, names)
+      :point(line_after("in", edit statement, names).reflection_of(point))
+    }
+    :quarter => {
+      statement.keyword("turn")
+      point = point_after("of", edit statement, names)
+      :point(geometry.quarter_turn(point, point_after("about", edit statement, names)))
+    }
+    :centroid => :point(read_center(geometry.centroid, edit statement, names))
+    :orthocenter => :point(read_center(geometry.orthocenter, edit statement, names))
+    :circumcenter => :point(read_center(geometry.circumcenter, edit statement, names))
   }
 }
 

@@ -109,6 +109,13 @@ fn Statement.name(edit self) -> Text? {
   if first.is_letter() { @scanner.eat_word(name_bytes) } else { none }
 }
 
+// Returns the word that comes next, without reading it, unless it's the last thing on the line.
+pub fn Statement.word_before_more(self) -> Text? {
+  var ahead = copy self
+  word = try ahead.name()
+  if ahead.scanner.skip_to_token() is none { none } else { word }
+}
+
 // Returns true if `NAME =` comes next.
 pub fn Statement.is_at_definition(self) -> Bool {
   var ahead = copy @scanner
