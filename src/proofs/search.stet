@@ -46,7 +46,6 @@ pub proof fn some_line_is_needed(blank: Construction, goals: [Item]) {
       if rival.steps.find_where(step => step.made() == goal) is some(at)
           and rival.steps[at] is :mark(point, l, m) {
         prove blank.has(:line(l)) and blank.has(:line(m)) and l != m
-        prove lies_on(point, l) and lies_on(point, m) and blank.paper.covers(point)
       }
     }
   }
