@@ -1,5 +1,8 @@
 # Reviews
 
+The owner has since decided cases 1 to 4 and 6 of the first review, and case 1 of the second. They
+have been mended. The other cases stay as they are.
+
 ## 2027-01-09, after `solve` learned to take steps
 
 **No bug found.**
