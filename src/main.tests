@@ -1093,3 +1093,139 @@ test "a word that's no description isn't reported as a missing name" with scenar
     )
   })
 }
+
+test "of two steps that are just alike, the first gives the name, even if it comes too early"
+    with scenarios {
+  with_tool(() => {
+    write_file("task", "grid 4 3\ngoal line (1/2, 1/2) (4, 1)\n")
+    steps = """
+      a = line (2, 3) (3, 2)
+      b = line (1, 3) (4, 2)
+      X = cross a b
+      long = line (0, 0) X
+      c = line (0, 1) (1, 0)
+      P = cross long c
+      direct = line (0, 0) (1, 1)
+      Q = cross direct c
+      m = line Q (4, 1)
+
+      """
+    stdout = """
+      1  a = line (2, 3) (3, 2)       x + y = 5    not needed
+      2  b = line (1, 3) (4, 2)       x + 3y = 10  not needed
+      3  X = cross a b                (5/2, 5/2)   not needed
+      4  long = line (0, 0) X         x - y = 0    not needed
+      5  c = line (0, 1) (1, 0)       x + y = 1
+      6  P = cross long c             (1/2, 1/2)
+      7  direct = line (0, 0) (1, 1)  x - y = 0
+      8  Q = cross direct c           (1/2, 1/2)   nothing new
+      9  m = line Q (4, 1)            x - 7y = -3
+
+      Goal reached with 3 lines, after removing 5 steps that contributed nothing:
+
+      c = line (0, 1) (1, 0)
+      direct = line (0, 0) (1, 1)
+      P = cross direct c
+      m = line P (4, 1)
+
+      """
+    expect run_command("check task -", input: steps) == CommandResult { stdout }
+  })
+}
+
+test "shorten trims the steps first, and calls a given line by its given name" with scenarios {
+  with_tool(() => {
+    steps = """
+      x = line (0, 0) (4, 3)
+      b = line (1, 2) (2, 0)
+      BA = line B A
+      P = cross b BA
+      e = line (2, 3) (3, 1)
+      Q = cross e AB
+
+      """
+    stdout = """
+      # Your construction needs 2 lines. No shorter one was found.
+      # Shortest, with 2 lines: every shorter construction has been ruled out.
+      b = line (1, 2) (2, 0)
+      P = cross b AB
+      e = line (2, 3) (3, 1)
+      Q = cross e AB
+
+      """
+    expect run_command("shorten thirds -", input: steps) == CommandResult { stdout }
+  })
+}
+
+test "a hint marks a crossing on the student's line before it draws the next" with scenarios {
+  with_tool(() => {
+    stdout = """
+      # You can finish with 1 more line, and no fewer. Next:
+      P1 = cross AB b
+      l1 = line (1, 0) (2, 1)
+
+      """
+    expect run_command("hint thirds -", input: "b = line (1, 2) (2, 0)\n")
+      == CommandResult { stdout }
+  })
+}
+
+test "a student's one line is called shortest at the least effort" with scenarios {
+  with_tool(() => {
+    figure = long_fractions.replace("m = line C (3, 0)\n", "")
+    write_file("task", figure + "let n = line C (2, 0)\ngoal X = cross AB n\n")
+    stdout = """
+      # Shortest, with 1 line: every shorter construction has been ruled out.
+      k = line C (2, 0)
+      X = cross AB k
+
+      """
+    expect run_command("solve task - --effort 1", input: "k = line C (2, 0)\n")
+      == CommandResult { stdout }
+  })
+}
+
+test "a third isn't 333/1000, and a crossing on a printed line has to be marked" with scenarios {
+  with_tool(() => {
+    write_file("task", "grid 3 2 ruled\ngoal N = (1, 333/1000)\ngoal (2, 2/3)\n")
+    stdout = """
+      1  d = line (0, 0) (3, 1)  x - 3y = 0
+      2  P = cross d x1          (1, 1/3)
+
+      Goal not reached. Still missing:
+        the point N: (1, 333/1000)
+        the point (2, 2/3)
+
+      """
+    expect run_command("check task -", input: "d = line (0, 0) (3, 1)\nP = cross d x1\n")
+      == CommandResult { exit_code: 1, stdout }
+  })
+}
+
+test "the student's own parallel lines can't be crossed, even after the goal" with scenarios {
+  with_tool(() => {
+    write_file("task", "grid 4 3\ngoal (1/2, 1/2)\n")
+    steps = """
+      a = line (0, 0) (1, 1)
+      b = line (0, 1) (1, 0)
+      P = cross a b
+      c = line (1, 0) (2, 1)
+      Q = cross a c
+
+      """
+    stdout =
+      "The step on line 5 breaks the rules: the two lines are parallel, so they never cross.\n"
+    expect run_command("check task -", input: steps) == CommandResult { exit_code: 1, stdout }
+  })
+}
+
+test "a given line can't pass through a point that let only names" with scenarios {
+  with_tool(() => {
+    write_file(
+      "task",
+      "grid 4 3\nA = (0, 0)\nB = (4, 1)\nlet M = midpoint of A B\nm = line (1, 3) M\ngoal M\n",
+    )
+    expect run_command("show task")
+      == refused("task:5: (2, 1/2) is neither a grid point nor a given point")
+  })
+}
