@@ -1,11 +1,12 @@
 // What each command says. Nothing here reads or prints.
 import printf
-import ./attempt { Attempt, Entry }
+import ./attempt { Attempt }
 import ./board { Stop }
 import ./challenge { Challenge }
 import ./construction { Construction, Step, needs_no_line, wastes_nothing }
 import ./solver { Answer, Doubt, is_justified }
 import ./transcript
+import ./trimming { positions_of, trim }
 
 pub data Report { text: Text, is_success: Bool }
 
@@ -30,12 +31,12 @@ pub fn check(challenge: Challenge, attempt: Attempt) -> Report {
     return Report { text, is_success: false }
   }
 
-  kept = attempt.trimmed(challenge.goals)
-  kept_names = attempt.names_kept_in(kept)
-  var text = replay_table(attempt, entry => {
-    if kept_names.has(entry.name) {
+  kept = trim(attempt, challenge.goals)
+  kept_positions = Set.of(positions_of(kept, attempt, :for_report))
+  var text = replay_table(attempt, at => {
+    if kept_positions.has(at) {
       ""
-    } else if entry.is_new {
+    } else if attempt.entries[at].is_new {
       "not needed"
     } else {
       "nothing new"
@@ -143,7 +144,7 @@ pub fn finish(challenge: Challenge, take attempt: Attempt, effort: Int) -> Repor
   needed = way.at_least() - start.line_count()
   added = work.steps[start.steps.size..]
   finished = with_steps(attempt, added, challenge)
-  kept = finished.trimmed(challenge.goals)
+  kept = trim(finished, challenge.goals)
 
   // With no line to add, the size of the figure mustn't leave a doubt that needs no search.
   is_plainly_shortest =
@@ -169,7 +170,7 @@ pub fn shorten(challenge: Challenge, attempt: Attempt, effort: Int) -> Report {
 
   // What's printed is a justified answer's verdict, and steps of just that answer's length.
   claim if result.is_success {
-    spec kept = attempt.trimmed(challenge.goals)
+    spec kept = trim(attempt, challenge.goals)
     any answer: Answer {
       is_justified(answer, Construction(kept.paper), challenge.goals)
         and answer.construction() is some(best)
@@ -189,7 +190,7 @@ pub fn shorten(challenge: Challenge, attempt: Attempt, effort: Int) -> Report {
     return Report { text: missing_goals(challenge, attempt), is_success: false }
   }
 
-  kept = attempt.trimmed(challenge.goals)
+  kept = trim(attempt, challenge.goals)
   answer = solver.shorten(kept, challenge.goals, effort)
   best = answer.construction() else panic("the student's construction is one answer")
   steps = if best.line_count() < kept.line_count() {
@@ -304,22 +305,21 @@ fn more_lines(count: Int) -> Text { count.with_noun("more line", "more lines") }
 
 // Writes the steps that were kept of an attempt. The names of the others are gone with them.
 fn in_students_names(kept: Construction, challenge: Challenge, attempt: Attempt) -> Text {
-  kept_names = attempt.names_kept_in(kept)
   var names = challenge.names
-  for entry in attempt.entries {
-    if kept_names.has(entry.name) { names.define(entry.name, entry.step.made()) }
+  for at in positions_of(kept, attempt, :for_report) {
+    names.define(attempt.entries[at].name, attempt.entries[at].step.made())
   }
 
   transcript.write(kept.steps, names, challenge.goal_names)
 }
 
-// Lists each step beside the exact point or line that it made, and a remark.
-fn replay_table(attempt: Attempt, remark: fn(Entry) -> Text) -> Text {
+// Lists each step beside the exact point or line that it made, and the remark for its position.
+fn replay_table(attempt: Attempt, remark: fn(Size) -> Text) -> Text {
   if attempt.entries.is_empty() { return "" }
   var rows = List<List<Text>>()
-  for entry in attempt.entries {
+  for at, entry in attempt.entries {
     source = printf.replace_control_chars(entry.source.replace("\t", " "))
-    rows.push(["{entry.line_number}", source, entry.step.made().exact_text(), remark(entry)])
+    rows.push(["{entry.line_number}", source, entry.step.made().exact_text(), remark(at)])
   }
 
   widths = List.filled_by(3, column => column_width(rows, column))

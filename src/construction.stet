@@ -67,6 +67,9 @@ pub fn Construction.has(self, item: Item) -> Bool {
   @paper.has(item) or @made.has(item)
 }
 
+// Returns a position in `steps`, which grows together with `made`.
+pub fn Construction.step_that_made(self, item: Item) -> Int? { @made.position(item) }
+
 // Returns true if every goal has been made exactly, or was there from the start.
 pub fn Construction.reaches(self, goals: [Item]) -> Bool {
   claim result == every goal in goals { is_available(goal, @paper, @steps) }

@@ -1,6 +1,6 @@
-// Saves lines by swapping a kept step for another that makes the same point or line. There's no
-// geometry here. A step is known by its position in the student's file, and an item by the position
-// of the first step that made it.
+// The last stage of `trimming.trim`, which saves lines by swapping a kept step for another that
+// makes the same point or line. There's no geometry here. A step is known by its position in the
+// student's file, and an item by the position of the first step that made it.
 
 // `named` has the steps that this one names, less those whose items were there from the start.
 pub data Outline { item: Size, is_line: Bool, named: List<Size> }

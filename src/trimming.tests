@@ -1,7 +1,9 @@
 // What trimming keeps is held to a plain model of a swap, which replays its steps under the rules.
 import random
+import ./challenge { Challenge }
 import ./geometry
 import ./model { Sample, random_sample }
+import ./notation { Names }
 
 // Plays a student who follows the route and marks every crossing, and who keeps going back to make
 // something again, from whatever is at hand and by any of its names.
@@ -93,9 +95,11 @@ fn Attempt.with_needs(self, at: Int, rest: [Int], by_name: Bool) -> List<Int> {
   var steps: List<Int> = [at]
   for input in @inputs_at(at) {
     if rest.any(kept => kept < at and @made_at(kept) == input) { continue }
-    source = @entries.find_where(entry => {
-      entry.step.made() == input and (not by_name or @entries[at].uses.has(entry.name))
-    })
+    source = if by_name {
+      @entries[at].uses.first_where(used => @made_at(used) == input)
+    } else {
+      @entries.find_where(entry => entry.step.made() == input)
+    }
 
     steps.append(@with_needs(source else panic("the step was legal"), rest, by_name))
   }
@@ -139,7 +143,7 @@ fn Attempt.lines_after_swaps(self, kept: Construction, goals: [Item]) -> List<In
 fn expect_no_saving(seed: u64) -> Int {
   sample = random_sample(seed, 2, 1 + Int(seed % 2), 10)
   student = restless_attempt(sample, seed)
-  kept = student.trimmed(sample.goals)
+  kept = trim(student, sample.goals)
   counts = student.lines_after_swaps(kept, sample.goals)
   for count in counts { expect count >= kept.line_count() }
 
