@@ -130,27 +130,13 @@ pub fn finish(challenge: Challenge, take attempt: Attempt, effort: Int) -> Repor
   if attempt.entries.is_empty() { return solve(challenge, effort) }
 
   start = attempt.construction
-  (way, effort_left) = if start.reaches(challenge.goals) {
-    (Answer.shortest(start), effort)
-  } else {
-    solver.solve(start, challenge.goals, effort)
-  }
-
+  (way, effort_left) = solver.solve(start, challenge.goals, effort)
   work = way.construction()
     else return Report { text: verdict(way.for_blank_sheet(start)), is_success: false }
 
-  // The shortest way on from the student's steps needn't be the shortest from a blank sheet, which
-  // is only known to need the further lines.
-  needed = way.at_least() - start.line_count()
-  added = work.steps[start.steps.size..]
-  finished = with_steps(attempt, added, challenge)
+  finished = with_steps(attempt, work.steps[start.steps.size..], challenge)
   kept = trim(finished, challenge.goals)
-
-  // With no line to add, the size of the figure mustn't leave a doubt that needs no search.
-  is_plainly_shortest =
-    work.line_count() == start.line_count() and solver.is_one_needed_line(kept, challenge.goals)
-  answer =
-    solver.weigh(kept, if is_plainly_shortest { 1 } else { needed }, challenge.goals, effort_left)
+  answer = solver.assess_finished(kept, start, way, challenge.goals, effort_left)
   Report { text: verdict(answer) + in_students_names(kept, challenge, finished), is_success: true }
 }
 

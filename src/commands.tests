@@ -301,13 +301,13 @@ test "finishing comes first, and the verdict has only the effort that's left" {
     challenge.parse("grid 4 3\nA = (0, 0)\nB = (4, 1)\nAB = line A B\ngoal foot of (1, 3) on AB")
   student = attempt.replay(task, "u = line (0, 0) (0, 3)")
   finishing = plenty - solver.solve(student.construction, task.goals, plenty).1
-  weighing = plenty - search.search(Construction(task.paper), task.goals, plenty, 2).effort_left
+  comparing = plenty - search.search(Construction(task.paper), task.goals, plenty, 2).effort_left
 
   expect not finish(task, student, finishing - 1).is_success
   doubtful = "# The best found has 3 lines, but a shorter one may exist.\n# It takes at least 2 lines. The search used up"
   expect finish(task, student, finishing).text.starts_with(doubtful)
-  expect finish(task, student, finishing + weighing - 1).text.starts_with(doubtful)
-  expect finish(task, student, finishing + weighing).text.starts_with(shortest(3))
+  expect finish(task, student, finishing + comparing - 1).text.starts_with(doubtful)
+  expect finish(task, student, finishing + comparing).text.starts_with(shortest(3))
 }
 
 test "solve either doubts or knows of a shorter way, and if it knows, its advice shows one" {

@@ -61,7 +61,8 @@ pub fn solve(start: Construction, goals: [Item], effort: Int) -> (Answer, Int) {
     result.0 is :shortest(work) and work.line_count() == start.line_count()
   }
 
-  improve(start, goals, none, effort)
+  if start.reaches(goals) { return (:shortest(start), effort) }
+  find_best(start, goals, none, effort)
 }
 
 // Restates an answer that has no way on from `start`, so that it's true of a blank sheet too. The
@@ -100,15 +101,61 @@ pub fn shorten(known: Construction, goals: [Item], effort: Int) -> Answer {
     }
   }
 
-  improve(Construction(known.paper), goals, known, effort).0
+  find_best(Construction(known.paper), goals, known, effort).0
+}
+
+// Says how `kept` stands among all the constructions on its sheet. It's what trimming left of
+// `way`, which went on from a student's steps in `start`.
+pub fn assess_finished(
+  kept: Construction,
+  start: Construction,
+  way: Answer,
+  goals: [Item],
+  effort: Int,
+) -> Answer {
+  require kept.reaches(goals)
+  proved require identical(kept.paper, start.paper) and is_justified(way, start, goals)
+  claim result.construction() is some(work) and identical(work, kept)
+  claim is_justified(result, Construction(kept.paper), goals)
+
+  compare_with_starting_over(kept, bound_without_search(kept, start, way, goals), goals, effort)
+}
+
+// Returns a number of lines that a blank sheet is known to need, before it has been searched.
+fn bound_without_search(
+  kept: Construction,
+  start: Construction,
+  way: Answer,
+  goals: [Item],
+) -> Int {
+  proved require identical(kept.paper, start.paper) and is_justified(way, start, goals)
+  claim takes_at_least(result, Construction(kept.paper), goals)
+
+  // The student's lines may all be of no use, but a blank sheet needs at least the further ones.
+  if way.construction()?.line_count() != start.line_count() {
+    return way.at_least() - start.line_count()
+  }
+
+  // There are no further ones, so nothing was searched. Marking works on a figure of any size, and
+  // whether it's enough is all that there is to know about a construction of one line.
+  if kept.line_count() != 1 { return 0 }
+  blank = Construction(kept.paper)
+  if search.by_marking(blank, goals) is not none { return 0 }
+  proof search.some_line_is_needed(blank, goals)
+  1
 }
 
 // Like `shorten`, but the answer is about `work` even if there's a shorter one. Every construction
 // is already known to have at least `needed` lines.
-pub fn weigh(work: Construction, needed: Int, goals: [Item], effort: Int) -> Answer {
+fn compare_with_starting_over(
+  work: Construction,
+  needed: Int,
+  goals: [Item],
+  effort: Int,
+) -> Answer {
   require work.reaches(goals)
   proved require takes_at_least(needed, Construction(work.paper), goals)
-  claim result.construction() is some(weighed) and identical(weighed, work)
+  claim result.construction() is some(same) and identical(same, work)
   claim is_justified(result, Construction(work.paper), goals)
 
   if work.line_count() <= needed { return :shortest(work) }
@@ -123,18 +170,14 @@ pub fn weigh(work: Construction, needed: Int, goals: [Item], effort: Int) -> Ans
   }
 }
 
-// Returns true if `work` has one line, and it can't be done with none. That takes no search.
-pub fn is_one_needed_line(work: Construction, goals: [Item]) -> Bool {
-  claim if result { takes_at_least(1, Construction(work.paper), goals) }
-
-  if work.line_count() != 1 { return false }
-  blank = Construction(work.paper)
-  if search.by_marking(blank, goals) is not none { return false }
-  proof search.some_line_is_needed(blank, goals)
-  true
-}
-
-fn improve(start: Construction, goals: [Item], known: Construction?, effort: Int) -> (Answer, Int) {
+// Finds the best way on from `start` that the effort allows, which is `known` unless one is
+// shorter.
+fn find_best(
+  start: Construction,
+  goals: [Item],
+  known: Construction?,
+  effort: Int,
+) -> (Answer, Int) {
   proved require if known is some(work) { completes(work, start, goals) }
   claim is_justified(result.0, start, goals)
   claim if known is some(work) {
@@ -154,18 +197,15 @@ fn improve(start: Construction, goals: [Item], known: Construction?, effort: Int
   if search.by_marking(start, goals) is some(work) { return (:shortest(work), effort) }
 
   // Goals that are too hard together are often easy one by one, which gives a length to beat.
-  var best = known, effort_left = effort, unspent = 0
-  if goals.count(goal => not start.has(goal)) > 1 {
-    effort_left -= effort / 4
-    if one_by_one(start, goals, effort / 4) is some((work, left)) {
-      (best, unspent) = (shorter(best, work), left)
-    }
-  }
+  has_several = goals.count(goal => not start.has(goal)) > 1
+  set_aside = if has_several { effort / 4 } else { 0 }
+  separate = if has_several { one_by_one(start, goals, set_aside) } else { none }
+  best = shorter(known, separate?.0)
 
   drawn = start.line_count()
   max_lines = best.map(work => work.line_count() - drawn - 1)
-  findings = search.search(start, goals, effort_left, max_lines)
-  (judge(best, drawn, findings), unspent + findings.effort_left)
+  findings = search.search(start, goals, effort - set_aside, max_lines)
+  (answer_from_findings(findings, best, drawn), findings.effort_left + (separate?.1 else 0))
 }
 
 // A tie goes to the first.
@@ -192,8 +232,8 @@ fn one_by_one(start: Construction, goals: [Item], effort: Int) -> (Construction,
   (work, effort_left)
 }
 
-// Weighs a search for something shorter than `known`. It started from `drawn` lines.
-fn judge(known: Construction?, drawn: Size, findings: Findings) -> Answer {
+// The findings are of a search for something shorter than `known`, from `drawn` lines.
+fn answer_from_findings(findings: Findings, known: Construction?, drawn: Size) -> Answer {
   claim if result is :shortest(work) { work.line_count() <= drawn + findings.at_least }
   claim if result is :impossible { findings.outcome is :impossible }
   claim if result is :perhaps_shortest(work, doubt) {

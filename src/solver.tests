@@ -135,13 +135,13 @@ test "shortening a student's steps ends at as many lines as in the plain model" 
   }
 }
 
-test "weighing a student's steps keeps them, and says just what the plain model does of them" {
+test "comparing steps with starting over keeps them, and says just what the plain model does of them" {
   set_time_limit(120s)
   for seed in 0..100 {
     sample = random_sample(u64(seed), 2, 1, 4)
     work = sample.finished().trimmed(sample.goals)
     fewest = fewest_lines(sample.paper, sample.given, sample.goals)
-    answer = weigh(work, 0, sample.goals, 100_000_000)
+    answer = compare_with_starting_over(work, 0, sample.goals, 100_000_000)
     expect answer.at_least() == fewest
     expect if work.line_count() == fewest {
       answer is :shortest(_)
@@ -151,9 +151,9 @@ test "weighing a student's steps keeps them, and says just what the plain model 
 
     for effort in efforts {
       needed = seed % (fewest + 1)
-      weighed = weigh(work, needed, sample.goals, effort)
-      expect weighed.construction()?.steps == work.steps and weighed.at_least() >= needed
-      expect_true(weighed, fewest)
+      compared = compare_with_starting_over(work, needed, sample.goals, effort)
+      expect compared.construction()?.steps == work.steps and compared.at_least() >= needed
+      expect_true(compared, fewest)
     }
   }
 }
