@@ -2,12 +2,61 @@
 import tasks
 import server/scenarios { CommandResult, run_command, start_command, write_file }
 
-const thirds: [u8] = embed "../examples/thirds.challenge"
-const answer: [u8] = embed "../examples/thirds.steps"
-const detour: [u8] = embed "../examples/thirds-detour.steps"
+const thirds: Str = embed "../examples/thirds.challenge"
+const answer: Str = embed "../examples/thirds.steps"
+const detour: Str = embed "../examples/thirds-detour.steps"
+
+const named_thirds: Text =
+  thirds.replace("goal divide A B into 3", "goal M = 1/3 from A to B\ngoal N = midpoint of M B")
+
+const corners = "grid 4 3\nA = (0, 0)\nB = (4, 1)\nC = (1, 3)\n"
+const triangle: Text = corners + "AB = line A B\n"
+const foot: Text = triangle + "goal F = foot of C on AB\n"
+const two_centers = "grid 4 3\ngoal (1/2, 1/2)\ngoal (7/2, 1/2)\n"
+
+// No way to this goal is found at the least effort.
+const hard = "grid 6 6\ngoal point (100/97, 200/101)"
 
 // These goals are easy one by one, and too hard together.
 const three = "grid 2 2\ngoal point (1/7, 3/7)\ngoal point (10/11, 3/11)\ngoal point (20/13, 9/13)"
+
+// Where a line through C crosses AB, the numbers are too large for the search.
+const long_fractions = """
+  grid 4 4
+  A = (1/1000003, 1/1000033)
+  B = (4, 1/1000037)
+  C = (1/1000039, 4)
+  AB = line A B
+
+  """
+
+// It takes four steps to draw `long`, which passes through (0, 0) and (1, 1).
+const dead_end = """
+  a = line (2, 3) (3, 2)
+  b = line (1, 3) (4, 2)
+  X = cross a b
+  long = line (0, 0) X
+
+  """
+
+// `direct` is the same line as `long`, and needs no other step.
+const past_dead_end: Text =
+  dead_end + "direct = line (0, 0) (1, 1)\nc = line (0, 1) (1, 0)\nP = cross direct c\n"
+
+const detour_verdict = """
+  # This way has 4 lines, but starting over gives a shorter one.
+  # It takes at least 2 lines. Run shorten on the steps below to see the shorter one.
+
+  """
+
+const no_lines = "# Shortest, with 0 lines: every shorter construction has been ruled out.\n"
+
+// Returns the detour's steps without the comment above them.
+fn detour_steps() -> Text { detour.cut('\n').1 else panic("it has several lines") }
+
+fn refused(message: Str) -> CommandResult {
+  CommandResult { exit_code: 2, stderr: "ruler: {message}\n" }
+}
 
 fn with_tool(scene: fn()) {
   scenarios.run(main, autostart: false, () => {
@@ -247,7 +296,7 @@ test "solve tells an impossible goal from one that it gave up on" with scenarios
     expect run_command("solve square")
       == CommandResult { exit_code: 1, stdout: "# The goal can't be reached on this paper.\n" }
 
-    write_file("hard", "grid 6 6\ngoal point (100/97, 200/101)")
+    write_file("hard", hard)
     stdout = """
       # No way to the goal was found, but one may exist.
       # It takes at least 5 lines. The search used up its effort, which --effort raises.
@@ -376,7 +425,7 @@ test "following the hints leads to the goal, even if the search can't finish" wi
 
 test "a hint that isn't found says what was ruled out" with scenarios {
   with_tool(() => {
-    write_file("hard", "grid 6 6\ngoal point (100/97, 200/101)")
+    write_file("hard", hard)
     stdout = """
       # No way to the goal was found, but one may exist.
       # It takes at least 5 more lines. The search used up its effort, which --effort raises.
@@ -388,10 +437,6 @@ test "a hint that isn't found says what was ruled out" with scenarios {
     steps = "l = line (0, 0) (1, 0)\nm = line (0, 0) (0, 1)"
     expect run_command("hint hard - --effort 1", input: steps).stdout.contains("least 4 more lines")
   })
-}
-
-fn refused(message: Str) -> CommandResult {
-  CommandResult { exit_code: 2, stderr: "ruler: {message}\n" }
 }
 
 test "a file that can't be read or understood exits with 2" with scenarios {
@@ -426,7 +471,7 @@ test "every command refuses a goal line that can't be drawn on the paper" with s
   )
   (task, message) = each(
     (
-      "grid 4 3\nA = (0, 0)\nB = (4, 1)\nC = (1, 3)\nBC = line B C\ngoal parallel to BC through A\n",
+      "{corners}BC = line B C\ngoal parallel to BC through A\n",
       "task:6: the line 2x + 3y = 0 only touches a corner of the paper",
     ),
     ("grid 3 3\ngoal line (10, 0) (0, 10)\n", "task:2: the line x + y = 10 misses the paper"),
@@ -479,8 +524,8 @@ fn damaged(file: [u8], position: u16, new_byte: u8?) -> Text {
 
 test "a damaged file causes no panic or hang" (in_steps: Bool, position: u16, new_byte: u8?) {
   _ = tasks.isolated(limits: tasks.Limits { cpu: :total(1s), memory: 1 << 28 }, () => {
-    task_text = if in_steps { thirds.utf8_lossy() } else { damaged(thirds, position, new_byte) }
-    steps = if in_steps { damaged(answer, position, new_byte) } else { answer.utf8_lossy() }
+    task_text = if in_steps { copy thirds } else { damaged(thirds, position, new_byte) }
+    steps = if in_steps { damaged(answer, position, new_byte) } else { copy answer }
     task = challenge.parse(task_text) catch _ { return false }
     work = attempt.replay(task, steps) catch _ { return false }
     commands.check(task, work).is_success
@@ -517,8 +562,6 @@ test "a challenge may use the words of descriptions as names" with scenarios {
       == CommandResult { stdout }
   })
 }
-
-const triangle = "grid 4 3\nA = (0, 0)\nB = (4, 1)\nC = (1, 3)\nAB = line A B\n"
 
 test "a student can't use what let or goal names" with scenarios {
   command = each("check task -", "hint task -", "shorten task -")
@@ -602,8 +645,6 @@ test "automatic names skip a goal's second name, and that of a goal that needs n
     expect run_command("solve task") == CommandResult { stdout }
   })
 }
-
-const named_thirds = "grid 4 3\nA = (0, 1)\nB = (4, 2)\nAB = line A B\ngoal M = 1/3 from A to B\ngoal N = midpoint of M B\n"
 
 test "a hint calls a goal by its name, unless the student has taken it" with scenarios {
   with_tool(() => {
@@ -703,9 +744,6 @@ test "show repeats a repeated goal, and marks only those that are known from the
   })
 }
 
-const foot =
-  "grid 4 3\nA = (0, 0)\nB = (4, 1)\nC = (1, 3)\nAB = line A B\ngoal F = foot of C on AB\n"
-
 test "solve goes on from the steps that it's given" with scenarios {
   with_tool(() => {
     stdout = """
@@ -798,14 +836,8 @@ test "a file with no step in it changes nothing that solve says" with scenarios 
 
 test "solve doesn't call a detour shortest, though nothing finishes it sooner" with scenarios {
   with_tool(() => {
-    verdict = """
-      # This way has 4 lines, but starting over gives a shorter one.
-      # It takes at least 2 lines. Run shorten on the steps below to see the shorter one.
-
-      """
-    steps = detour.utf8_lossy().lines().filter(line => not line.starts_with("#"))
     expect run_command("solve thirds detour")
-      == CommandResult { stdout: verdict + steps.join("\n") + "\n" }
+      == CommandResult { stdout: detour_verdict + detour_steps() }
   })
 }
 
@@ -815,7 +847,7 @@ test "solve finds no way on from steps, and doesn't count their lines as needed"
     expect run_command("solve square -", input: "d = line (0, 0) (1, 1)\n")
       == CommandResult { exit_code: 1, stdout: "# The goal can't be reached on this paper.\n" }
 
-    write_file("hard", "grid 6 6\ngoal point (100/97, 200/101)")
+    write_file("hard", hard)
     stdout = """
       # No way to the goal was found, but one may exist.
       # It takes at least 4 lines. The search used up its effort, which --effort raises.
@@ -859,20 +891,6 @@ test "a lone CR ends a comment, so the goal or the step after it isn't lost" wit
   })
 }
 
-// `long` and `direct` are the same line, and only `long` needs the three steps before it.
-const dead_end = """
-  a = line (2, 3) (3, 2)
-  b = line (1, 3) (4, 2)
-  X = cross a b
-  long = line (0, 0) X
-  direct = line (0, 0) (1, 1)
-  c = line (0, 1) (1, 0)
-  P = cross direct c
-
-  """
-
-const two_centers = "grid 4 3\ngoal (1/2, 1/2)\ngoal (7/2, 1/2)\n"
-
 test "check keeps the first of one repeated line, and the second of another" with scenarios {
   with_tool(() => {
     write_file("task", two_centers)
@@ -912,8 +930,8 @@ test "check keeps the first of one repeated line, and the second of another" wit
       Q = cross d g
 
       """
-    expect run_command("check task -", input: dead_end + rest) == CommandResult { stdout }
-    expect run_command("shorten task -", input: dead_end + rest).stdout
+    expect run_command("check task -", input: past_dead_end + rest) == CommandResult { stdout }
+    expect run_command("shorten task -", input: past_dead_end + rest).stdout
       .starts_with("# Your construction needs 4 lines.")
   })
 }
@@ -921,11 +939,7 @@ test "check keeps the first of one repeated line, and the second of another" wit
 test "a repeat is kept though no step names it, unless it comes too late" with scenarios {
   with_tool(() => {
     write_file("task", two_centers)
-    steps = """
-      a = line (2, 3) (3, 2)
-      b = line (1, 3) (4, 2)
-      X = cross a b
-      long = line (0, 0) X
+    steps = dead_end + """
       direct = line (0, 0) (1, 1)
       c = line (0, 1) (1, 0)
       P = cross long c
@@ -983,31 +997,19 @@ test "solve doesn't bring back a dead end that the student had left" with scenar
       P1 = cross direct l1
 
       """
-    expect run_command("solve task -", input: dead_end) == CommandResult { stdout }
+    expect run_command("solve task -", input: past_dead_end) == CommandResult { stdout }
   })
 }
-
-// The crossing of AB and m has numbers that are too large for the search.
-const long_fractions = """
-  grid 4 4
-  A = (1/1000003, 1/1000033)
-  B = (4, 1/1000037)
-  C = (1/1000039, 4)
-  AB = line A B
-  m = line C (3, 0)
-
-  """
-
-const no_lines = "# Shortest, with 0 lines: every shorter construction has been ruled out.\n"
 
 test "given lines that cross at the goal need no search, however long the fractions"
     with scenarios {
   with_tool(() => {
-    write_file("task", long_fractions + "goal cross AB m\n")
+    figure = long_fractions + "m = line C (3, 0)\n"
+    write_file("task", figure + "goal cross AB m\n")
     expect run_command("hint task")
       == CommandResult { stdout: "# No more lines are needed. Next:\nP1 = cross AB m\n" }
 
-    write_file("task", long_fractions + "goal (1, 1)\ngoal X = cross AB m\ngoal line A B\n")
+    write_file("task", figure + "goal (1, 1)\ngoal X = cross AB m\ngoal line A B\n")
     stdout = no_lines + "X = cross AB m\n"
     expect run_command("solve task --effort 1") == CommandResult { stdout }
     expect run_command("solve task -", input: "l = line A C") == CommandResult { stdout }
@@ -1024,7 +1026,10 @@ test "a goal that's known from the start needs no search, however large the figu
 
 test "a student's one line is called shortest, however long the fractions" with scenarios {
   with_tool(() => {
-    write_file("task", long_fractions + "let n = line C (2, 0)\ngoal X = cross AB n\n")
+    write_file(
+      "task",
+      long_fractions + "m = line C (3, 0)\nlet n = line C (2, 0)\ngoal X = cross AB n\n",
+    )
     line = "n = line C (2, 0)\n"
     verdict = "# Shortest, with 1 line: every shorter construction has been ruled out.\n"
     expect run_command("solve task -", input: line + each("", "X = cross AB n"))
@@ -1034,21 +1039,8 @@ test "a student's one line is called shortest, however long the fractions" with 
 
 test "after a detour, solve says that there's a shorter way, and how to see it" with scenarios {
   with_tool(() => {
-    steps = """
-      a = line (1, 2) (2, 0)
-      P = cross a AB
-      b = line (2, 2) (3, 3)
-      c = line (3, 2) (4, 1)
-      M = cross b c
-      d = line M (3, 0)
-
-      """
-    verdict = """
-      # This way has 4 lines, but starting over gives a shorter one.
-      # It takes at least 2 lines. Run shorten on the steps below to see the shorter one.
-
-      """
-    stdout = verdict + steps + "P1 = cross AB d\n"
+    steps = detour_steps().trim_suffix("Q = cross d AB\n")
+    stdout = detour_verdict + steps + "P1 = cross AB d\n"
     expect run_command("solve thirds -", input: steps) == CommandResult { stdout }
     expect run_command("shorten thirds -", input: stdout).stdout
       .starts_with("# Your construction needs 4 lines. A shorter one was found.\n")
@@ -1086,7 +1078,7 @@ test "a word that's no description isn't reported as a missing name" with scenar
     ("goal T = divide A B into 3", "divide"),
   )
   with_tool(() => {
-    write_file("task", "grid 4 3\nA = (0, 0)\nB = (4, 1)\nC = (1, 3)\n{goal}\n")
+    write_file("task", "{corners}{goal}\n")
     words = "line, parallel, perpendicular, midpoint, cross, foot, reflection, quarter, centroid, orthocenter, circumcenter"
     expect run_command("show task") == refused(
       "task:5: {word} isn't a description, which begins with a point, a number or one of these words: {words}"
@@ -1098,11 +1090,7 @@ test "of two steps that are just alike, the first gives the name, even if it com
     with scenarios {
   with_tool(() => {
     write_file("task", "grid 4 3\ngoal line (1/2, 1/2) (4, 1)\n")
-    steps = """
-      a = line (2, 3) (3, 2)
-      b = line (1, 3) (4, 2)
-      X = cross a b
-      long = line (0, 0) X
+    steps = dead_end + """
       c = line (0, 1) (1, 0)
       P = cross long c
       direct = line (0, 0) (1, 1)
@@ -1172,8 +1160,7 @@ test "a hint marks a crossing on the student's line before it draws the next" wi
 
 test "a student's one line is called shortest at the least effort" with scenarios {
   with_tool(() => {
-    figure = long_fractions.replace("m = line C (3, 0)\n", "")
-    write_file("task", figure + "let n = line C (2, 0)\ngoal X = cross AB n\n")
+    write_file("task", long_fractions + "let n = line C (2, 0)\ngoal X = cross AB n\n")
     stdout = """
       # Shortest, with 1 line: every shorter construction has been ruled out.
       k = line C (2, 0)
