@@ -1,23 +1,11 @@
 // Whatever a command prints as steps is read back, and held to the rules and to the plain model.
-import random
 import ./challenge
-import ./geometry
-import ./model { Sample, fewest_lines, random_sample }
+import ./helpers { plenty }
+import ./model { fewest_lines }
 import ./notation { Names }
-import ./paper { Item }
+import ./samples { random_sample }
 import ./search
-
-const plenty = 100_000_000
-
-// The names are those that a transcript would like for itself, each on the other kind of item.
-fn as_challenge(sample: Sample) -> Challenge {
-  var names = Names()
-  for at, item in sample.paper.given.keys() {
-    names.define(if item is :line(_) { "P{at + 1}" } else { "l{at + 1}" }, item)
-  }
-
-  Challenge { paper: sample.paper, names, goals: sample.goals }
-}
+import ./students { repetitive_steps }
 
 // Returns the number of lines in a file of steps, which has to be legal and reach the goal.
 fn lines_in(task: Challenge, steps: Str) -> Int {
@@ -34,12 +22,13 @@ test "solve and shorten print steps of just the length that they call shortest" 
   set_time_limit(120s)
   for seed in 0..100 {
     sample = random_sample(u64(1000 + seed), 2, 1, 4)
-    task = as_challenge(sample)
+    task = sample.as_challenge()
     fewest = fewest_lines(sample.paper, sample.given, sample.goals)
     solution = solve(task, plenty).text
     expect solution.starts_with(shortest(fewest)) and lines_in(task, solution) == fewest
 
-    student = attempt.replay(task, transcript.write(sample.finished().steps, task.names, Names()))
+    student =
+      attempt.replay(task, transcript.write(students.finished(sample).steps, task.names, Names()))
     shortened = shorten(task, student, plenty).text
     expect shortened.contains(shortest(fewest)) and lines_in(task, shortened) == fewest
 
@@ -55,8 +44,8 @@ test "hints count down from the plain model's number of lines, and lead to the g
   set_time_limit(120s)
   for seed in 0..100 {
     sample = random_sample(u64(2000 + seed), 2, 1, 6)
-    task = as_challenge(sample)
-    var steps = transcript.write(sample.begun(3).steps, task.names, Names())
+    task = sample.as_challenge()
+    var steps = transcript.write(students.begun(sample, 3).steps, task.names, Names())
     fewest = fewest_lines(sample.paper, sample.given + sample.route[..3], sample.goals)
     for more in reverse 1..=fewest {
       text = hint(task, attempt.replay(task, steps), plenty).text
@@ -73,8 +62,9 @@ test "hints count down from the plain model's number of lines, and lead to the g
 
 test "the steps that check keeps pass the check, with nothing more to remove" (seed: u64) {
   sample = random_sample(seed, 2, 2, 5)
-  task = as_challenge(sample)
-  student = attempt.replay(task, transcript.write(sample.finished().steps, task.names, Names()))
+  task = sample.as_challenge()
+  student =
+    attempt.replay(task, transcript.write(students.finished(sample).steps, task.names, Names()))
   report = check(task, student)
   expect report.is_success
   (_, some(kept)) = report.text.cut_text("contributed nothing:\n\n") else return
@@ -82,58 +72,6 @@ test "the steps that check keeps pass the check, with nothing more to remove" (s
   again = attempt.replay(task, kept)
   expect again.entries.size == student.entries.size - report.text.count("not needed")
   expect check(task, again).text.ends_with("\nGoal reached with {lines(lines_in(task, kept))}.\n")
-}
-
-// A file of steps that's being written, and every way to refer to each point and line in it.
-type Student { rng: random.Rng, steps: List<Text> = [], spellings: Map<Item, List<Text>> = Map() }
-
-fn Student.know(edit self, item: Item, spelling: Str) {
-  @spellings.get_or_insert(item, []).push(spelling)
-}
-
-// Later spellings are likelier.
-fn Student.spell(edit self, item: Item) -> Text {
-  choices = @spellings.get(item) else panic("it's known")
-  choices[max(@rng.below(choices.size), @rng.below(choices.size))]
-}
-
-fn Student.write(edit self, made: Item, first: Item, second: Item) {
-  name = "s{@steps.size}"
-  operands = [@spell(first), @spell(second)].join(" ")
-  @steps.push("{name} = {if made is :line(_) { "line" } else { "cross" }} {operands}")
-  @know(made, name)
-  if made is :point(point) { @know(made, point.coordinates()) }
-}
-
-// Draws each line of the route through its latest two points, and again through any two. Then marks
-// each of its crossings, even those that are known.
-fn repetitive_steps(sample: Sample, task: Challenge, seed: u64) -> List<Text> {
-  var student = Student { rng: random.new(seed) }, drawn = sample.given
-  for point in model.known_points(sample.paper, []) {
-    student.know(:point(point), point.coordinates())
-  }
-
-  for item in sample.paper.given { student.know(item, task.names.describe(item)) }
-  if drawn is [l, m] and geometry.crossing(l, m) is some(point) and sample.paper.covers(point) {
-    student.write(:point(point), :line(l), :line(m))
-  }
-
-  for line in sample.route {
-    var points = student.spellings.keys().filter(item => item is :point(p) and line.contains(p))
-    student.write(:line(line), points[points.size - 1], points[points.size - 2])
-    student.rng.shuffle(edit points)
-    student.write(:line(line), points[0], points[1])
-
-    for other in drawn {
-      if geometry.crossing(line, other) is some(point) and sample.paper.covers(point) {
-        student.write(:point(point), :line(line), :line(other))
-      }
-    }
-
-    drawn.push(line)
-  }
-
-  student.steps
 }
 
 // Deletes each step that the file can do without, from the last to the first.
@@ -151,8 +89,8 @@ test "a student who deletes unused steps by hand ends with no fewer lines than c
   set_time_limit(120s)
   for seed in 0..500 {
     sample = random_sample(u64(3000 + seed), 2, 1, 8)
-    task = as_challenge(sample)
-    steps = repetitive_steps(sample, task, u64(seed))
+    task = sample.as_challenge()
+    steps = repetitive_steps(sample, u64(seed))
     student = attempt.replay(task, steps.join("\n"))
     if Construction(task.paper).reaches(task.goals) { continue }
 
@@ -203,7 +141,7 @@ fn with_named_goals(task: Challenge) -> Challenge {
 }
 
 test "naming the goals changes only the names in a solution" (seed: u64) {
-  plain = as_challenge(random_sample(seed, 2, 1, 4))
+  plain = random_sample(seed, 2, 1, 4).as_challenge()
   task = with_named_goals(plain)
   named = attempt.replay(task, solve(task, plenty).text)
   expect named.construction.steps
@@ -258,9 +196,9 @@ test "solve finishes whatever a hint can, by the hint's way, and its verdict hol
   var detours = 0, failures = 0
   for seed in 0..150 {
     sample = random_sample(u64(4000 + seed), 2, 1, 5)
-    task = with_named_goals(as_challenge(sample))
+    task = with_named_goals(sample.as_challenge())
     fewest = number_after("# Shortest, with ", solve(task, plenty).text) else panic("it's found")
-    steps = repetitive_steps(sample, task, u64(seed))
+    steps = repetitive_steps(sample, u64(seed))
     for quarters in 1..=4 {
       student = attempt.replay(task, steps[..steps.size * quarters / 4].join("\n"))
       for effort in [0, 300, 3000, plenty] {
@@ -288,8 +226,8 @@ test "solve finishes whatever a hint can, by the hint's way, and its verdict hol
 
 test "solve keeps just the steps that check does, if they reach the goal" (seed: u64) {
   sample = random_sample(seed, 2, 1, 8)
-  task = as_challenge(sample)
-  student = attempt.replay(task, repetitive_steps(sample, task, seed).join("\n"))
+  task = sample.as_challenge()
+  student = attempt.replay(task, repetitive_steps(sample, seed).join("\n"))
   kept = check(task, student).text.cut_text("contributed nothing:\n\n").1 else ""
   report = finish(task, student, 0)
   expect report.is_success
@@ -315,8 +253,8 @@ test "solve either doubts or knows of a shorter way, and if it knows, its advice
   var detours = 0
   for seed in 0..100 {
     sample = random_sample(u64(5000 + seed), 2, 1, 6)
-    task = as_challenge(sample)
-    steps = repetitive_steps(sample, task, u64(seed))
+    task = sample.as_challenge()
+    steps = repetitive_steps(sample, u64(seed))
     student = attempt.replay(task, steps[..steps.size * (3 + seed % 2) / 4].join("\n"))
     for effort in [300, 3000, plenty] {
       text = finish(task, student, effort).text

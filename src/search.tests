@@ -1,10 +1,9 @@
 import random
 import ./challenge { Challenge }
-import ./helpers { at, joining }
-import ./model { Sample, can_reach, every_line, fewest_lines, random_sample }
+import ./helpers { at, joining, plenty }
+import ./model { can_reach, every_line, fewest_lines }
 import ./paper { Paper }
-
-const plenty = 100_000_000
+import ./samples { Sample, random_sample }
 
 fn findings_for(text: Str, effort: Int = plenty, max_lines: Int? = none) -> Findings {
   task = challenge.parse(text)

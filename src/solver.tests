@@ -1,6 +1,8 @@
 import ./challenge
-import ./helpers { at }
-import ./model { can_reach, fewest_lines, random_sample }
+import ./helpers { at, plenty }
+import ./model { can_reach, fewest_lines }
+import ./samples { random_sample }
+import ./students
 
 fn answer_for(text: Str, effort: Int) -> Answer {
   task = challenge.parse(text)
@@ -115,10 +117,9 @@ test "finishing a student's steps takes as many lines as in the plain model" {
   for seed in 0..150 {
     sample = random_sample(u64(seed), 2, 1 + seed % 2, 6)
     drawn = 3 + seed % 3
-    start = sample.begun(drawn)
+    start = students.begun(sample, drawn)
     fewest = drawn + fewest_lines(sample.paper, sample.given + sample.route[..drawn], sample.goals)
-    expect solve(start, sample.goals, 100_000_000).0 is :shortest(work)
-      and work.line_count() == fewest
+    expect solve(start, sample.goals, plenty).0 is :shortest(work) and work.line_count() == fewest
     for effort in efforts { expect_true(solve(start, sample.goals, effort).0, fewest) }
   }
 }
@@ -127,10 +128,9 @@ test "shortening a student's steps ends at as many lines as in the plain model" 
   set_time_limit(120s)
   for seed in 0..100 {
     sample = random_sample(u64(seed), 2, 1, 4)
-    known = sample.finished()
+    known = students.finished(sample)
     fewest = fewest_lines(sample.paper, sample.given, sample.goals)
-    expect shorten(known, sample.goals, 100_000_000) is :shortest(work)
-      and work.line_count() == fewest
+    expect shorten(known, sample.goals, plenty) is :shortest(work) and work.line_count() == fewest
     for effort in efforts { expect_true(shorten(known, sample.goals, effort), fewest) }
   }
 }
@@ -139,9 +139,9 @@ test "comparing steps with starting over keeps them, and says just what the plai
   set_time_limit(120s)
   for seed in 0..100 {
     sample = random_sample(u64(seed), 2, 1, 4)
-    work = sample.finished().trimmed(sample.goals)
+    work = students.finished(sample).trimmed(sample.goals)
     fewest = fewest_lines(sample.paper, sample.given, sample.goals)
-    answer = compare_with_starting_over(work, 0, sample.goals, 100_000_000)
+    answer = compare_with_starting_over(work, 0, sample.goals, plenty)
     expect answer.at_least() == fewest
     expect if work.line_count() == fewest {
       answer is :shortest(_)
@@ -163,7 +163,7 @@ test "with no effort at all, there's an answer just when the plain model needs n
   for seed in 0..200 {
     sample = random_sample(u64(seed), 2, 2, 4)
     drawn = 3 + seed % 2
-    start = sample.begun(drawn)
+    start = students.begun(sample, drawn)
     answer = solve(start, sample.goals, 0).0
     if not can_reach(sample.paper, sample.given + sample.route[..drawn], sample.goals, 0) {
       expect answer is :unknown(_)

@@ -1,63 +1,6 @@
 // What trimming keeps is held to a plain model of a swap, which replays its steps under the rules.
-import random
-import ./challenge { Challenge }
-import ./geometry
-import ./model { Sample, random_sample }
-import ./notation { Names }
-
-// Plays a student who follows the route and marks every crossing, and who keeps going back to make
-// something again, from whatever is at hand and by any of its names.
-type Student { rng: random.Rng, attempt: Attempt, names: Map<Item, List<Text>> = Map() }
-
-fn Student.make(edit self, item: Item) {
-  var inputs = @names.keys().filter(input => match (item, input) {
-    (:line(line), :point(point)) | (:point(point), :line(line)) => line.contains(point)
-    else => false
-  })
-
-  // A first way is often the longest, since it goes through the latest two.
-  if @names.has(item) or @rng.below(3) == 0 { @rng.shuffle(edit inputs) }
-  operands = inputs.last_items(2).map(input => @spell(input)).join(" ")
-  name = "s{@attempt.entries.size}"
-  @attempt.play_all("{name} = {if item is :line(_) { "line" } else { "cross" }} {operands}")
-  @names.get_or_insert(item, []).push(name)
-}
-
-fn Student.spell(edit self, item: Item) -> Text {
-  choices = @names.get(item) else panic("it's known")
-  choices[max(@rng.below(choices.size), @rng.below(choices.size))]
-}
-
-fn restless_attempt(sample: Sample, seed: u64) -> Attempt {
-  task = Challenge { paper: sample.paper, names: Names(), goals: sample.goals }
-  var student = Student { rng: random.new(seed), attempt: Attempt(task) }
-  for point in model.known_points(sample.paper, []) {
-    student.names[:point(point)] = [point.coordinates()]
-  }
-
-  for at, line in sample.given {
-    student.attempt.names.define("g{at}", :line(line))
-    student.names[:line(line)] = ["g{at}"]
-  }
-
-  lines = sample.given + sample.route
-  for at, line in lines {
-    if at >= sample.given.size { student.make(:line(line)) }
-    for other in lines[..at] {
-      if geometry.crossing(line, other) is some(point) and sample.paper.covers(point) {
-        student.make(:point(point))
-      }
-    }
-
-    for _ in 0..student.rng.below(5) {
-      if student.rng.choice(student.attempt.construction.steps) is some(step) {
-        student.make(step.made())
-      }
-    }
-  }
-
-  student.attempt
-}
+import ./samples { random_sample }
+import ./students { restless_steps }
 
 // Replays the entries at these positions, and returns none if that breaks a rule.
 fn Attempt.only(self, positions: [Int]) -> Construction? {
@@ -142,7 +85,7 @@ fn Attempt.lines_after_swaps(self, kept: Construction, goals: [Item]) -> List<In
 
 fn expect_no_saving(seed: u64) -> Int {
   sample = random_sample(seed, 2, 1 + Int(seed % 2), 10)
-  student = restless_attempt(sample, seed)
+  student = attempt.replay(sample.as_challenge(), restless_steps(sample, seed).join("\n"))
   kept = trim(student, sample.goals)
   counts = student.lines_after_swaps(kept, sample.goals)
   for count in counts { expect count >= kept.line_count() }
