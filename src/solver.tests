@@ -56,27 +56,6 @@ test "the effort that's left is all that the searches didn't spend" {
   expect solve(start, task.goals, 1_000_000).1 == 1_000_000 - first - second - together
 }
 
-test "at no effort is a longer construction called shortest" {
-  fewest = answer_for(pair, 1_000_000).construction()?.line_count() else panic("it's found")
-  var has_doubted = false, effort = 1
-  while effort < 1_000_000 {
-    match answer_for(pair, effort) {
-      :shortest(work) => expect work.line_count() == fewest
-      :perhaps_shortest(work, doubt) => {
-        expect doubt.at_least <= fewest <= work.line_count()
-        has_doubted = true
-      }
-      :unknown(doubt) => expect doubt.at_least <= fewest
-      :beaten(_, _) => panic("solve answers with the best that it finds")
-      :impossible => panic("it isn't impossible")
-    }
-
-    effort += 1 + effort / 8
-  }
-
-  expect has_doubted
-}
-
 // Whatever the effort, an answer says nothing that's untrue of a challenge that takes `fewest`
 // lines.
 fn expect_true(answer: Answer, fewest: Int) {
@@ -87,6 +66,20 @@ fn expect_true(answer: Answer, fewest: Int) {
     :unknown(doubt) => expect doubt.at_least <= fewest
     :impossible => panic("it isn't impossible")
   }
+}
+
+test "at no effort is a longer construction called shortest" {
+  fewest = answer_for(pair, 1_000_000).construction()?.line_count() else panic("it's found")
+  var has_doubted = false, effort = 1
+  while effort < 1_000_000 {
+    answer = answer_for(pair, effort)
+    expect_true(answer, fewest)
+    expect answer is not :beaten(_, _)
+    if answer is :perhaps_shortest(_, _) { has_doubted = true }
+    effort += 1 + effort / 8
+  }
+
+  expect has_doubted
 }
 
 test "beating a student doesn't make a construction the shortest" {
