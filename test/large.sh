@@ -1,19 +1,7 @@
 #!/bin/sh
 # Runs the largest grid, a long file and very long fractions through the built program.
 set -eu
-
-# Runs the program, and checks its exit code and that its output has some text.
-expect() {
-  expected_code=$1
-  text=$2
-  shift 2
-  code=0
-  "$PROGRAM" "$@" > out || code=$?
-  if [ "$code" != "$expected_code" ] || ! grep -qF -- "$text" out; then
-    echo "$*: expected exit code $expected_code and '$text', but got $code: $(head -c 500 out)"
-    exit 1
-  fi
-}
+. "$(dirname "$0")/expect.sh"
 
 # A solution of some 60 lines on the largest grid passes the check.
 printf 'grid 60 60\ngoal divide (0, 0) (60, 59) into 61\n' > many
@@ -68,10 +56,9 @@ nines=$(echo "$zeros" | tr 0 9)
 printf 'grid 60 60\ngoal line (59%s9/1%s0, 60) (61, 59)\n' "$nines" "$zeros" > inside
 printf 'grid 60 60\ngoal line (60%s1/1%s0, 60) (61, 59)\n' "$zeros" "$zeros" > outside
 expect 1 'Goal not reached' check inside /dev/null
-code=0
-"$PROGRAM" solve outside > out 2> err || code=$?
-if [ "$code" != 2 ] || [ -s out ] || ! grep -q '^ruler: outside:2: .* misses the paper$' err; then
-  echo "solve outside: expected a refusal, but got $code: $(tail -c 500 err)"
+expect 2 'misses the paper' solve outside
+if [ -s out ] || ! grep -q '^ruler: outside:2: .* misses the paper$' err; then
+  echo "solve outside: expected only a refusal of line 2, but got: $(head -c 500 out err)"
   exit 1
 fi
 
