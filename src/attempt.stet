@@ -63,10 +63,10 @@ fn Attempt.play(edit self, edit statement: Statement) {
   }
 
   line_number = statement.line_number
-  name = statement.new_name(@names)
+  name = statement.new_name(@names.scope)
   steps_before = @construction.steps.size
   step = @make(edit statement) catch Refusal(refusal) {
-    fail IllegalStep { line_number, reason: notation.explain(refusal, @names) }
+    fail IllegalStep { line_number, reason: notation.explain(refusal) }
   }
 
   // A point that's written by its coordinates comes from the first step that made it.
@@ -86,15 +86,15 @@ fn Attempt.make(edit self, edit statement: Statement) -> Step {
   claim if succeeds { Construction.draw returned _ or Construction.mark returned _ }
 
   if statement.eat("line") {
-    p = statement.point(@names)
-    q = statement.point(@names)
+    p = statement.point(@names.scope)
+    q = statement.point(@names.scope)
     statement.end()
     return :draw(@construction.draw(p, q), p, q)
   }
 
   if not statement.eat("cross") { fail statement.mistake("expected `line` or `cross`") }
-  l = statement.line(@names)
-  m = statement.line(@names)
+  l = statement.line(@names.scope)
+  m = statement.line(@names.scope)
   statement.end()
   :mark(@construction.mark(l, m), l, m)
 }

@@ -2,7 +2,7 @@
 import ./construction
 import ./description
 import ./geometry { Line, Point }
-import ./notation { Mistake, Names, Statement }
+import ./notation { Mistake, Names, Scope, Statement }
 import ./paper { Item, Paper, Squares, max_squares }
 
 // Each part is a goal to be stored, so a slip such as 3000000000 mustn't be taken at its word.
@@ -44,7 +44,7 @@ spec fn Challenge.names_only_givens(self) -> Bool {
 }
 
 // `scope` has every name so far, so a new name can't be one that a student already has.
-spec fn Challenge.is_named_within(self, scope: Names) -> Bool {
+spec fn Challenge.is_named_within(self, scope: Scope) -> Bool {
   (every name: Text {
     if @names.has(name) { scope.has(name) }
   })
@@ -80,7 +80,7 @@ pub fn parse(text: Str) -> Challenge {
   var challenge = read_grid(edit statements[0])
 
   // Later statements may use every name, but a student may only use `challenge.names`.
-  var scope = copy challenge.names
+  var scope = copy challenge.names.scope
   for edit statement in statements[1..] {
     invariant challenge.names_only_givens() and challenge.is_named_within(scope)
 
@@ -130,7 +130,7 @@ fn ruling(from: (Int, Int), to: (Int, Int)) -> Item {
 }
 
 // Only `goal divide` has more than one row.
-fn Challenge.read_rows(self, edit statement: Statement, scope: Names) -> List<Row> {
+fn Challenge.read_rows(self, edit statement: Statement, scope: Scope) -> List<Row> {
   claim if succeeds {
     every row in result { is_well_placed(row, @paper) }
   }
@@ -160,7 +160,7 @@ fn read_role(edit statement: Statement) -> Role {
   if statement.eat("goal") { :goal } else if statement.eat("let") { :let } else { :given }
 }
 
-fn Challenge.add_all(edit self, take rows: List<Row>, edit scope: Names) {
+fn Challenge.add_all(edit self, take rows: List<Row>, edit scope: Scope) {
   proved require every row in rows { is_well_placed(row, @paper) }
   proved require are_lines_across(@paper, @goals) and @paper.covers_given_points()
   claim @rows == old @rows + old rows
@@ -184,7 +184,7 @@ fn Challenge.add_all(edit self, take rows: List<Row>, edit scope: Names) {
       @names_only_givens() and @is_named_within(scope)
     }
 
-    if row.name is some(name) { scope.define_unlabeled(name, row.item) }
+    if row.name is some(name) { scope.define(name, row.item) }
     match row.role {
       :given => @give(row.name else panic("only a goal may have no name"), row.item)
       :let => {}
@@ -198,7 +198,7 @@ fn Challenge.add_all(edit self, take rows: List<Row>, edit scope: Names) {
   }
 }
 
-fn Challenge.read_given(self, edit statement: Statement, scope: Names) -> Item {
+fn Challenge.read_given(self, edit statement: Statement, scope: Scope) -> Item {
   claim if succeeds and result is :point(point) { @paper.covers(point) }
 
   if not statement.eat_opening("line", scope) { return @read_on_paper(edit statement, scope) }
@@ -211,7 +211,7 @@ fn Challenge.give(edit self, name: Str, item: Item) {
   @paper.given.add(item)
 }
 
-fn Challenge.read_given_point(self, edit statement: Statement, scope: Names) -> Point {
+fn Challenge.read_given_point(self, edit statement: Statement, scope: Scope) -> Point {
   point = statement.point(scope)
   if not @paper.has(:point(point)) {
     fail statement.mistake("{point.coordinates()} is neither a grid point nor a given point")
@@ -244,7 +244,7 @@ fn Challenge.across_paper(self, line: Line, statement: Statement) -> Item {
 }
 
 // Reads a description of something to be given or asked for.
-fn Challenge.read_on_paper(self, edit statement: Statement, scope: Names) -> Item {
+fn Challenge.read_on_paper(self, edit statement: Statement, scope: Scope) -> Item {
   claim if succeeds { are_lines_across(@paper, [result]) }
   claim if succeeds and result is :point(point) { @paper.covers(point) }
 
@@ -269,7 +269,7 @@ fn Challenge.read_on_paper(self, edit statement: Statement, scope: Names) -> Ite
   }
 }
 
-fn Challenge.read_unnamed_goal(self, edit statement: Statement, scope: Names) -> List<Item> {
+fn Challenge.read_unnamed_goal(self, edit statement: Statement, scope: Scope) -> List<Item> {
   claim if succeeds { are_lines_across(@paper, result) }
   claim if succeeds {
     every goal in result {
@@ -289,7 +289,7 @@ fn Challenge.read_unnamed_goal(self, edit statement: Statement, scope: Names) ->
 }
 
 // Reads `A B into 3`, and returns the points between the parts.
-fn read_division(edit statement: Statement, scope: Names) -> List<Point> {
+fn read_division(edit statement: Statement, scope: Scope) -> List<Point> {
   start = statement.point(scope)
   end = statement.point(scope)
   if start == end { fail statement.mistake("a segment needs two different ends") }

@@ -1,7 +1,7 @@
 // Reads the words that describe a point or a line, and works it out. The paper plays no part here.
 import ./construction { Refusal }
 import ./geometry { Line, Point }
-import ./notation { Names, Statement }
+import ./notation { Scope, Statement }
 import ./paper { Item }
 
 // The words that can begin a description. A mistake lists them in this order.
@@ -18,115 +18,115 @@ type Opening =
   | orthocenter
   | circumcenter
 
-pub fn read(edit statement: Statement, names: Names) -> Item {
+pub fn read(edit statement: Statement, scope: Scope) -> Item {
   for opening in Opening.all {
-    if statement.eat_opening(opening.name, names) {
-      return read_after(opening, edit statement, names)
+    if statement.eat_opening(opening.name, scope) {
+      return read_after(opening, edit statement, scope)
     }
   }
 
-  if statement.word_before_more() is some(word) and not names.has(word) {
+  if statement.word_before_more() is some(word) and not scope.has(word) {
     words = Opening.all.map(opening => opening.name).join(", ")
     fail statement.mistake(
       "{word} isn't a description, which begins with a point, a number or one of these words: {words}"
     )
   }
 
-  :point(read_plain_point(edit statement, names))
+  :point(read_plain_point(edit statement, scope))
 }
 
-fn read_after(opening: Opening, edit statement: Statement, names: Names) -> Item {
+fn read_after(opening: Opening, edit statement: Statement, scope: Scope) -> Item {
   match opening {
     :line => {
-      p = statement.point(names)
-      :line(joined(p, statement.point(names), statement))
+      p = statement.point(scope)
+      :line(joined(p, statement.point(scope), statement))
     }
     :parallel => {
-      (line, point) = read_line_and_point(edit statement, names)
+      (line, point) = read_line_and_point(edit statement, scope)
       :line(line.parallel_through(point))
     }
     :perpendicular => {
-      if statement.eat("bisector") { return :line(read_bisector(edit statement, names)) }
-      (line, point) = read_line_and_point(edit statement, names)
+      if statement.eat("bisector") { return :line(read_bisector(edit statement, scope)) }
+      (line, point) = read_line_and_point(edit statement, scope)
       :line(line.perpendicular_through(point))
     }
     :midpoint => {
-      p = point_after("of", edit statement, names)
-      :point(geometry.midpoint(p, statement.point(names)))
+      p = point_after("of", edit statement, scope)
+      :point(geometry.midpoint(p, statement.point(scope)))
     }
     :cross => {
-      l = statement.line(names)
-      :point(crossed(l, statement.line(names), statement, names))
+      l = statement.line(scope)
+      :point(crossed(l, statement.line(scope), statement))
     }
     :foot => {
-      point = point_after("of", edit statement, names)
-      :point(line_after("on", edit statement, names).foot_of(point))
+      point = point_after("of", edit statement, scope)
+      :point(line_after("on", edit statement, scope).foot_of(point))
     }
     :reflection => {
-      point = point_after("of", edit statement, names)
-      :point(line_after("in", edit statement, names).reflection_of(point))
+      point = point_after("of", edit statement, scope)
+      :point(line_after("in", edit statement, scope).reflection_of(point))
     }
     :quarter => {
       statement.keyword("turn")
-      point = point_after("of", edit statement, names)
-      :point(geometry.quarter_turn(point, point_after("about", edit statement, names)))
+      point = point_after("of", edit statement, scope)
+      :point(geometry.quarter_turn(point, point_after("about", edit statement, scope)))
     }
-    :centroid => :point(read_center(geometry.centroid, edit statement, names))
-    :orthocenter => :point(read_center(geometry.orthocenter, edit statement, names))
-    :circumcenter => :point(read_center(geometry.circumcenter, edit statement, names))
+    :centroid => :point(read_center(geometry.centroid, edit statement, scope))
+    :orthocenter => :point(read_center(geometry.orthocenter, edit statement, scope))
+    :circumcenter => :point(read_center(geometry.circumcenter, edit statement, scope))
   }
 }
 
 // Reads `A`, `(4/3, 1)` or `2/5 from A to B`.
-pub fn read_plain_point(edit statement: Statement, names: Names) -> Point {
-  if not statement.is_at_number() { return statement.point(names) }
+pub fn read_plain_point(edit statement: Statement, scope: Scope) -> Point {
+  if not statement.is_at_number() { return statement.point(scope) }
   share = statement.fraction()
-  start = point_after("from", edit statement, names)
-  geometry.point_along(start, point_after("to", edit statement, names), share)
+  start = point_after("from", edit statement, scope)
+  geometry.point_along(start, point_after("to", edit statement, scope), share)
 }
 
 // Reads `of A B C`.
 fn read_center(
   center: fn(Point, Point, Point) -> Point?,
   edit statement: Statement,
-  names: Names,
+  scope: Scope,
 ) -> Point {
-  p = point_after("of", edit statement, names)
-  q = statement.point(names)
-  r = statement.point(names)
+  p = point_after("of", edit statement, scope)
+  q = statement.point(scope)
+  r = statement.point(scope)
   center(p, q, r) else fail statement.mistake("the three points are on one line")
 }
 
 // Reads `of A B`.
-fn read_bisector(edit statement: Statement, names: Names) -> Line {
-  p = point_after("of", edit statement, names)
-  q = statement.point(names)
+fn read_bisector(edit statement: Statement, scope: Scope) -> Line {
+  p = point_after("of", edit statement, scope)
+  q = statement.point(scope)
   geometry.bisector(p, q) else fail statement.mistake("a segment needs two different ends")
 }
 
 // Reads `to AB through C`.
-fn read_line_and_point(edit statement: Statement, names: Names) -> (Line, Point) {
-  line = line_after("to", edit statement, names)
-  (line, point_after("through", edit statement, names))
+fn read_line_and_point(edit statement: Statement, scope: Scope) -> (Line, Point) {
+  line = line_after("to", edit statement, scope)
+  (line, point_after("through", edit statement, scope))
 }
 
-fn point_after(keyword: Str, edit statement: Statement, names: Names) -> Point {
+fn point_after(keyword: Str, edit statement: Statement, scope: Scope) -> Point {
   statement.keyword(keyword)
-  statement.point(names)
+  statement.point(scope)
 }
 
-fn line_after(keyword: Str, edit statement: Statement, names: Names) -> Line {
+fn line_after(keyword: Str, edit statement: Statement, scope: Scope) -> Line {
   statement.keyword(keyword)
-  statement.line(names)
+  statement.line(scope)
 }
 
 pub fn joined(p: Point, q: Point, statement: Statement) -> Line {
   geometry.line_through(p, q) else fail statement.mistake("a line needs two different points")
 }
 
-fn crossed(l: Line, m: Line, statement: Statement, names: Names) -> Point {
+fn crossed(l: Line, m: Line, statement: Statement) -> Point {
   geometry.crossing(l, m) else {
     refusal: Refusal = if l == m { :same_line } else { :parallel }
-    fail statement.mistake(notation.explain(refusal, names))
+    fail statement.mistake(notation.explain(refusal))
   }
 }

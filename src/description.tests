@@ -57,14 +57,14 @@ fn Spot.vector(self) -> Vector {
 
 // Returns what the words describe, or the mistake. `l` is the line Q R, if there is one.
 fn described(words: Str, p: Vector, q: Vector, r: Vector) -> Text {
-  var names = Names()
+  var scope = Scope()
   for (name, vector) in [("P", p), ("Q", q), ("R", r)] {
-    names.define(name, :point(vector.point()))
+    scope.define(name, :point(vector.point()))
   }
 
-  if geometry.line_through(q.point(), r.point()) is some(line) { names.define("l", :line(line)) }
+  if geometry.line_through(q.point(), r.point()) is some(line) { scope.define("l", :line(line)) }
   var statement = copy notation.statements(words)[0]
-  item = read(edit statement, names) catch e { return e.message }
+  item = read(edit statement, scope) catch e { return e.message }
   statement.end()
   item.exact_text()
 }

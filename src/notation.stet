@@ -8,36 +8,43 @@ import ./paper { Item }
 // Something in a file that can't be understood, as opposed to a step that breaks the rules.
 pub data Mistake { line_number: Int?, message: Text }
 
-// An item may have several names. The first is its label, by which it's printed.
-pub type Names { items: Map<Text, Item>, labels: Map<Item, Text> }
+// The names that a statement may use, and what each stands for.
+pub type Scope { items: Map<Text, Item> }
 
-pub fn Names.new() -> Names { Names { items: Map(), labels: Map() } }
+pub fn Scope.new() -> Scope { Scope { items: Map() } }
 
-pub fn Names.define(edit self, name: Str, item: Item) {
-  @define_unlabeled(name, item)
-  if not @labels.has(item) { @labels[item] = name }
-}
-
-// This is quicker, for a name that's only ever looked up.
-pub fn Names.define_unlabeled(edit self, name: Str, item: Item) {
+pub fn Scope.define(edit self, name: Str, item: Item) {
   require not @items.has(name)
 
   @items[name] = item
 }
 
-pub fn Names.has(self, name: Str) -> Bool { @items.has(name) }
+pub fn Scope.has(self, name: Str) -> Bool { @items.has(name) }
 
-pub fn Names.find(self, name: Str) -> Item? { @items.get(name) }
+pub fn Scope.find(self, name: Str) -> Item? { @items.get(name) }
+
+// Names for printing too. An item may have several, and the first is its label.
+pub type Names { pub readonly scope: Scope, labels: Map<Item, Text> }
+
+pub fn Names.new() -> Names { Names { scope: Scope(), labels: Map() } }
+
+pub fn Names.define(edit self, name: Str, item: Item) {
+  @scope.define(name, item)
+  _ = @labels.get_or_insert_by(item, () => name)
+}
+
+pub fn Names.has(self, name: Str) -> Bool { @scope.has(name) }
 
 pub fn Names.label(self, item: Item) -> Text? { @labels.get(item) }
 
 // Returns the item's label, or else its coordinates or equation.
 pub fn Names.describe(self, item: Item) -> Text { @label(item) else item.exact_text() }
 
-pub fn explain(refusal: Refusal, names: Names) -> Text {
+// What's unavailable has no name, since a step can only name what was given or made.
+pub fn explain(refusal: Refusal) -> Text {
   match refusal {
     :unavailable(item) =>
-      "{names.describe(item)} isn't a grid point, a given point or one that has been marked"
+      "{item.exact_text()} isn't a grid point, a given point or one that has been marked"
     :same_point => "a line needs two different points"
     :same_line => "the two lines are the same line, so they mark no point"
     :parallel => "the two lines are parallel, so they never cross"
@@ -86,10 +93,10 @@ pub fn Statement.eat(edit self, keyword: Str) -> Bool { @scanner.eat_keyword(key
 
 // Reads a keyword where a point's name could stand instead. No such word is reserved, so it's left
 // unread if it's a name and nothing follows it.
-pub fn Statement.eat_opening(edit self, keyword: Str, names: Names) -> Bool {
+pub fn Statement.eat_opening(edit self, keyword: Str, scope: Scope) -> Bool {
   var ahead = copy @scanner
   if not ahead.eat_keyword(keyword, name_bytes) { return false }
-  if ahead.skip_to_token() is none and names.has(keyword) { return false }
+  if ahead.skip_to_token() is none and scope.has(keyword) { return false }
   @scanner = ahead
   true
 }
@@ -123,10 +130,10 @@ pub fn Statement.is_at_definition(self) -> Bool {
 }
 
 // Reads the `NAME =` that begins a definition.
-pub fn Statement.new_name(edit self, names: Names) -> Text {
+pub fn Statement.new_name(edit self, scope: Scope) -> Text {
   name = @name() else fail @mistake("expected a name, which begins with a letter")
   if not @scanner.eat_token("=") { fail @mistake("expected `=` after {name}") }
-  if names.has(name) { fail @mistake("the name {name} is already taken") }
+  if scope.has(name) { fail @mistake("the name {name} is already taken") }
   name
 }
 
@@ -156,17 +163,17 @@ pub fn Statement.fraction(edit self) -> Fraction {
   Fraction { top, bottom }
 }
 
-fn Statement.named_item(edit self, names: Names, expected: Str) -> (Text, Item) {
+fn Statement.named_item(edit self, scope: Scope, expected: Str) -> (Text, Item) {
   name = @name() else fail @mistake("expected {expected}")
-  item = names.find(name) else fail @mistake("nothing is called {name} yet")
+  item = scope.find(name) else fail @mistake("nothing is called {name} yet")
   @names_used.push(name)
   (name, item)
 }
 
 // Reads a point's name or its coordinates.
-pub fn Statement.point(edit self, names: Names) -> Point {
+pub fn Statement.point(edit self, scope: Scope) -> Point {
   if not @scanner.eat_token("(") {
-    (name, item) = @named_item(names, "a point, such as A or (2, 1)")
+    (name, item) = @named_item(scope, "a point, such as A or (2, 1)")
     :point(point) = item else fail @mistake("{name} is a line, and a point is needed here")
     return point
   }
@@ -179,8 +186,8 @@ pub fn Statement.point(edit self, names: Names) -> Point {
 }
 
 // Reads a line's name.
-pub fn Statement.line(edit self, names: Names) -> Line {
-  (name, item) = @named_item(names, "the name of a line")
+pub fn Statement.line(edit self, scope: Scope) -> Line {
+  (name, item) = @named_item(scope, "the name of a line")
   :line(line) = item else fail @mistake("{name} is a point, and a line is needed here")
   line
 }

@@ -1,11 +1,11 @@
 import ./helpers { at, joining }
 
 fn read_point(text: Str) -> Point {
-  var names = Names()
-  names.define("A'", :point(at(1, 2)))
-  names.define("l", :line(joining(at(0, 0), at(1, 1))))
+  var scope = Scope()
+  scope.define("A'", :point(at(1, 2)))
+  scope.define("l", :line(joining(at(0, 0), at(1, 1))))
   var statement = copy statements(text)[0]
-  point = statement.point(names)
+  point = statement.point(scope)
   statement.end()
   point
 }
