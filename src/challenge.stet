@@ -148,7 +148,7 @@ fn Challenge.read_rows(self, edit statement: Statement, scope: Scope) -> List<Ro
   item = match role {
     :given => @read_given(edit statement, scope)
     :let => description.read(edit statement, scope)
-    :goal => @read_on_paper(edit statement, scope)
+    :goal => @read_accepted(edit statement, scope)
   }
 
   [Row { role, name, item }]
@@ -198,17 +198,20 @@ fn Challenge.add_all(edit self, take rows: List<Row>, edit scope: Scope) {
   }
 }
 
-fn Challenge.read_given(self, edit statement: Statement, scope: Scope) -> Item {
-  claim if succeeds and result is :point(point) { @paper.covers(point) }
-
-  if not statement.eat_opening("line", scope) { return @read_on_paper(edit statement, scope) }
-  p = @read_given_point(edit statement, scope)
-  :line(description.joined(p, @read_given_point(edit statement, scope), statement))
-}
-
 fn Challenge.give(edit self, name: Str, item: Item) {
   @names.define(name, item)
   @paper.given.add(item)
+}
+
+// A given `line P Q` isn't left to `description.read`, which takes any points and returns only the
+// line. Here each point has to be known already, and is refused as soon as it's read, so that the
+// first mistake is the one reported. Two known points put the line on the paper.
+fn Challenge.read_given(self, edit statement: Statement, scope: Scope) -> Item {
+  claim if succeeds and result is :point(point) { @paper.covers(point) }
+
+  if not statement.eat_opening("line", scope) { return @read_accepted(edit statement, scope) }
+  p = @read_given_point(edit statement, scope)
+  :line(description.joined(p, @read_given_point(edit statement, scope), statement))
 }
 
 fn Challenge.read_given_point(self, edit statement: Statement, scope: Scope) -> Point {
@@ -220,7 +223,8 @@ fn Challenge.read_given_point(self, edit statement: Statement, scope: Scope) -> 
   point
 }
 
-fn Challenge.on_paper(self, point: Point, statement: Statement) -> Item {
+// A point that's given or asked for has to be on the paper.
+fn Challenge.accept_point(self, point: Point, statement: Statement) -> Item {
   claim if succeeds { result == :point(point) and @paper.covers(point) }
 
   if not @paper.covers(point) {
@@ -231,7 +235,7 @@ fn Challenge.on_paper(self, point: Point, statement: Statement) -> Item {
 }
 
 // Nobody could draw a line that has fewer than two points on the paper.
-fn Challenge.across_paper(self, line: Line, statement: Statement) -> Item {
+fn Challenge.accept_line(self, line: Line, statement: Statement) -> Item {
   claim succeeds == @paper.has_two_points_of(line)
 
   fault = match @paper.overlap(line) {
@@ -243,8 +247,8 @@ fn Challenge.across_paper(self, line: Line, statement: Statement) -> Item {
   fail statement.mistake("the line {line.equation()} {fault}")
 }
 
-// Reads a description of something to be given or asked for.
-fn Challenge.read_on_paper(self, edit statement: Statement, scope: Scope) -> Item {
+// Reads a description of something to be given or asked for, and accepts it or fails.
+fn Challenge.read_accepted(self, edit statement: Statement, scope: Scope) -> Item {
   claim if succeeds { are_lines_across(@paper, [result]) }
   claim if succeeds and result is :point(point) { @paper.covers(point) }
 
@@ -261,10 +265,10 @@ fn Challenge.read_on_paper(self, edit statement: Statement, scope: Scope) -> Ite
   }
 
   match description.read(edit statement, scope) {
-    :point(point) => @on_paper(point, statement)
+    :point(point) => @accept_point(point, statement)
     :line(line) => {
       proof construction.drawable_line_has_two_points(line, @paper)
-      @across_paper(line, statement)
+      @accept_line(line, statement)
     }
   }
 }
@@ -278,21 +282,19 @@ fn Challenge.read_unnamed_goal(self, edit statement: Statement, scope: Scope) ->
   }
 
   if statement.eat_opening("divide", scope) {
-    return read_division(edit statement, scope).map(point => @on_paper(point, statement))
+    return read_division(edit statement, scope).map(point => @accept_point(point, statement))
   }
 
   if statement.eat_opening("point", scope) {
-    return [@on_paper(description.read_plain_point(edit statement, scope), statement)]
+    return [@accept_point(description.read_plain_point(edit statement, scope), statement)]
   }
 
-  [@read_on_paper(edit statement, scope)]
+  [@read_accepted(edit statement, scope)]
 }
 
 // Reads `A B into 3`, and returns the points between the parts.
 fn read_division(edit statement: Statement, scope: Scope) -> List<Point> {
-  start = statement.point(scope)
-  end = statement.point(scope)
-  if start == end { fail statement.mistake("a segment needs two different ends") }
+  (start, end) = description.read_segment(edit statement, scope)
   statement.keyword("into")
   parts = statement.count(2, max_parts, "parts")
   List.filled_by(

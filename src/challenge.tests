@@ -230,6 +230,11 @@ test "a given line needs grid points or given points, whatever they're called" {
   expect complaint(figure + "{role} D = C\n{role} E = (1, 1)\nl = line D E\ngoal A") == "none"
 }
 
+test "a given line's first point is refused before its second is read" {
+  expect complaint(figure + "l = line (1/3, 0) {each("Z", "AB", "(1/3, 0)", "")}")
+    == "6: (1/3, 0) is neither a grid point nor a given point"
+}
+
 test "each name is defined once, and none is goal" {
   (first, second) = (each("", "let ", "goal "), each("", "let ", "goal "))
   expect complaint(figure + "{first}X = A\n{second}X = A") == "7: the name X is already taken"

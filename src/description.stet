@@ -99,9 +99,17 @@ fn read_center(
 
 // Reads `of A B`.
 fn read_bisector(edit statement: Statement, scope: Scope) -> Line {
-  p = point_after("of", edit statement, scope)
-  q = statement.point(scope)
-  geometry.bisector(p, q) else fail statement.mistake("a segment needs two different ends")
+  statement.keyword("of")
+  (p, q) = read_segment(edit statement, scope)
+  geometry.bisector(p, q) else panic("different ends have a bisector")
+}
+
+// Reads `A B`, and returns the ends.
+pub fn read_segment(edit statement: Statement, scope: Scope) -> (Point, Point) {
+  start = statement.point(scope)
+  end = statement.point(scope)
+  if start == end { fail statement.mistake("a segment needs two different ends") }
+  (start, end)
 }
 
 // Reads `to AB through C`.
@@ -121,7 +129,7 @@ fn line_after(keyword: Str, edit statement: Statement, scope: Scope) -> Line {
 }
 
 pub fn joined(p: Point, q: Point, statement: Statement) -> Line {
-  geometry.line_through(p, q) else fail statement.mistake("a line needs two different points")
+  geometry.line_through(p, q) else fail statement.mistake(notation.explain(:same_point))
 }
 
 fn crossed(l: Line, m: Line, statement: Statement) -> Point {
