@@ -18,7 +18,6 @@ pub data Attempt {
   construction: Construction,
   names: Names,  // the challenge's and the student's
   entries: List<Entry> = [],
-  positions: Map<Text, Size> = Map(),  // of the entries, by name
   new_entries: List<Size> = [],  // the position of the entry for each of the construction's steps
 }
 
@@ -69,15 +68,17 @@ fn Attempt.play(edit self, edit statement: Statement) {
     fail IllegalStep { line_number, reason: notation.explain(refusal) }
   }
 
+  // The scope has the challenge's names, and then one for each entry.
+  given_count = @names.scope.count() - @entries.size
+  named = statement.names_used.filter_map(used => Size.of(used - given_count))
+
   // A point that's written by its coordinates comes from the first step that made it.
-  named = statement.names_used.filter_map(used => @positions.get(used))
   uses = [step.inputs().0, step.inputs().1].filter_map(input => {
     named.first_where(at => @entries[at].step.made() == input) else @first_maker(input)
   })
 
   is_new = @construction.steps.size > steps_before
   if is_new { @new_entries.push(@entries.size) }
-  @positions[name] = @entries.size
   @names.define(name, step.made())
   @entries.push(Entry { line_number, name, source: statement.text(), step, uses, is_new })
 }

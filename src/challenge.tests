@@ -1,4 +1,5 @@
 import big { Integer }
+import ./notation { item_named }
 
 const figure = "grid 4 3\nA = (0, 0)\nB = (4, 1)\nC = (1/2, 2)\nAB = line A B\n"
 
@@ -28,7 +29,7 @@ test "a goal that's asked for twice counts once" {
 test "the given figure is available" {
   challenge = parse(figure + "goal point C")
   expect ["C", "AB"].all(
-    name => challenge.names.scope.find(name) is some(item) and challenge.paper.has(item)
+    name => item_named(name, challenge.names) is some(item) and challenge.paper.has(item)
   )
 }
 
@@ -115,7 +116,7 @@ test "one bad goal line refuses the challenge, and the first mistake is the one 
 // Returns the point or line that `X = WORDS` gives.
 fn given_by(words: Str) -> Text {
   challenge = parse(figure + "X = {words}\ngoal A")
-  item = challenge.names.scope.find("X") else panic("X was defined")
+  item = item_named("X", challenge.names) else panic("X was defined")
   expect challenge.paper.has(item)
   item.exact_text()
 }
@@ -220,7 +221,7 @@ test "let and goal give nothing" {
   role = each("let", "goal")
   challenge = parse(figure + "{role} M = midpoint of A B\n{role} m = line M C\ngoal A")
   expect challenge.paper == parse(figure + "goal A").paper
-  expect challenge.names.scope.find("M") is none and challenge.names.scope.find("m") is none
+  expect item_named("M", challenge.names) is none and item_named("m", challenge.names) is none
 }
 
 test "a given line needs grid points or given points, whatever they're called" {

@@ -8,7 +8,7 @@ import ./paper { Item }
 // Something in a file that can't be understood, as opposed to a step that breaks the rules.
 pub data Mistake { line_number: Int?, message: Text }
 
-// The names that a statement may use, and what each stands for.
+// The names that a statement may use, in the order of their definitions, and what each stands for.
 pub type Scope { items: Map<Text, Item> }
 
 pub fn Scope.new() -> Scope { Scope { items: Map() } }
@@ -21,7 +21,7 @@ pub fn Scope.define(edit self, name: Str, item: Item) {
 
 pub fn Scope.has(self, name: Str) -> Bool { @items.has(name) }
 
-pub fn Scope.find(self, name: Str) -> Item? { @items.get(name) }
+pub fn Scope.count(self) -> Size { @items.size }
 
 // Names for printing too. An item may have several, and the first is its label.
 pub type Names { pub readonly scope: Scope, labels: Map<Item, Text> }
@@ -30,7 +30,7 @@ pub fn Names.new() -> Names { Names { scope: Scope(), labels: Map() } }
 
 pub fn Names.define(edit self, name: Str, item: Item) {
   @scope.define(name, item)
-  _ = @labels.get_or_insert_by(item, () => name)
+  if not @labels.has(item) { @labels[item] = name }
 }
 
 pub fn Names.has(self, name: Str) -> Bool { @scope.has(name) }
@@ -59,7 +59,7 @@ const name_bytes = ascii_set_where(c => c is 'a'..='z' | 'A'..='Z' | '0'..='9' |
 pub type Statement {
   pub readonly line_number: Int,
   scanner: scan.Scanner,
-  pub readonly names_used: List<Text> = [],  // of the points and lines that have been read
+  pub readonly names_used: List<Int> = [],  // the position in the scope of each that has been read
 }
 
 // A line ends with LF, CR LF or a lone CR. `Str.lines` only knows the first two.
@@ -165,9 +165,9 @@ pub fn Statement.fraction(edit self) -> Fraction {
 
 fn Statement.named_item(edit self, scope: Scope, expected: Str) -> (Text, Item) {
   name = @name() else fail @mistake("expected {expected}")
-  item = scope.find(name) else fail @mistake("nothing is called {name} yet")
-  @names_used.push(name)
-  (name, item)
+  at = scope.items.position(name) else fail @mistake("nothing is called {name} yet")
+  @names_used.push(at)
+  (name, scope.items.value_at(at))
 }
 
 // Reads a point's name or its coordinates.

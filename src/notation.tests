@@ -1,5 +1,7 @@
 import ./helpers { at, joining }
 
+pub fn item_named(name: Str, names: Names) -> Item? { names.scope.items.get(name) }
+
 fn read_point(text: Str) -> Point {
   var scope = Scope()
   scope.define("A'", :point(at(1, 2)))
