@@ -5,6 +5,8 @@ import ./construction { Refusal }
 import ./geometry { Fraction, Line, Point }
 import ./paper { Item }
 
+part proofs/notation
+
 // Something in a file that can't be understood, as opposed to a step that breaks the rules.
 pub data Mistake { line_number: Int?, message: Text }
 
@@ -62,19 +64,47 @@ pub type Statement {
   pub readonly names_used: List<Int> = [],  // the position in the scope of each that has been read
 }
 
+// All that lies between one CR or LF and the next, after any byte order mark, less what's empty.
+spec fn written_lines(text: [u8]) -> List<List<u8>> {
+  between_breaks(if text.starts_with("\u{feff}") { text[3..] } else { text })
+}
+
+spec fn between_breaks(text: [u8]) -> List<List<u8>> {
+  text.parts('\n').flat_map(piece => piece.parts('\r')).filter(line => line.size > 0)
+}
+
+spec fn has_statement(line: [u8]) -> Bool { not line.cut('#').0.trim().is_empty() }
+
 // A line ends with LF, CR LF or a lone CR. `Str.lines` only knows the first two.
 fn lines_of(text: Str) -> List<Str> {
   claim every line in result { not line.has('\n') and not line.has('\r') }
 
-  text.lines().flat_map(line => line.split('\r').list())
+  // No line is lost, cut short or joined to another.
+  claim result.filter(line => line.size > 0) == written_lines(text)
+
+  long_lines = text.lines()
+  lines = long_lines.flat_map(line => line.split('\r').list())
+  proof flat_map_same(
+    long_lines,
+    line => line.split('\r').list(),
+    long_lines,
+    line => line.parts('\r'),
+  )
+  proof lines_keep_all(text)
+  lines
 }
 
 // Leaves out comments and blank lines.
 pub fn statements(text: Str) -> List<Statement> {
-  claim result.size == lines_of(text).count(line => not line.cut('#').0.trim().is_empty())
+  // No statement is passed over.
+  claim result.size == written_lines(text).count(line => has_statement(line))
 
+  lines = lines_of(text)
+  proof empty_lines_say_nothing(lines)
   var found = List<Statement>()
-  for at, line in lines_of(text) {
+  for at, line in lines {
+    invariant found.size == lines[..at].count(each => has_statement(each))
+
     content = line.cut('#').0.trim()
     if content.is_empty() { continue }
     found.push(Statement { line_number: at + 1, scanner: scan.new(content) })
