@@ -7,8 +7,6 @@ spec fn split_at_cr(lines: [List<u8>]) -> List<List<u8>> {
 
 proof fn split_at_cr_joins(a: [List<u8>], b: [List<u8>]) {
   claim split_at_cr(a + b) == split_at_cr(a) + split_at_cr(b)
-
-  flat_map_join(a, b, line => line.parts('\r'))
 }
 
 // `line_list` only drops the CR of each CR LF, and an empty last line.
@@ -35,10 +33,7 @@ proof fn lines_keep_all(text: Str) {
   claim split_at_cr(text.lines()) == written_lines(text)
 
   line_list_keeps_all(text)
-  if text.starts_with("\u{feff}") {
-    line_list_keeps_all(text.bytes[3..])
-    prove text.lines() == text.bytes[3..].line_list()
-  }
+  if text.starts_with("\u{feff}") { prove text.lines() == text.bytes[3..].line_list() }
 }
 
 proof fn empty_lines_say_nothing(lines: [List<u8>]) {
