@@ -3,7 +3,7 @@
 import tasks
 import server/scenarios { CommandResult, run_command, start_command, write_file }
 
-const thirds: Str = embed "../examples/thirds.challenge"
+pub const thirds: Str = embed "../examples/thirds.challenge"
 pub const answer: Str = embed "../examples/thirds.steps"
 pub const detour: Str = embed "../examples/thirds-detour.steps"
 

@@ -1,6 +1,18 @@
 // How `check` judges the steps, and lays out its table.
 import server/scenarios { CommandResult, run_command, write_file }
-import ../main { answer, with_tool }
+import ../main { answer, thirds, with_tool }
+
+const readme: Str = embed "../../README.md"
+
+test "the README's example runs as shown" with scenarios {
+  with_tool(() => {
+    report = run_command("check thirds answer")
+    expect report.exit_code == 0
+    for block in [thirds, answer, report.stdout[..]] {
+      expect readme.replace("\n    ", "\n").contains("\n\n{block}\n")
+    }
+  })
+}
 
 test "check replays the steps and accepts an exact answer" with scenarios {
   with_tool(() => {
